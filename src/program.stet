@@ -1,0 +1,78 @@
+// A byte program. Its file has these parts, and its numbers are little-endian.
+//
+//   4 bytes       "GUES"
+//   4 bytes       the size of its memory
+//   4 bytes       the number of instructions
+//   8 bytes each  the instructions
+//   the rest      the first bytes of its memory, which is zero after them
+import ./instruction { Instruction, encoded_size }
+
+must not panic
+
+const magic = "GUES"
+const header_size = 12
+
+// The machine has 24 address lines.
+pub const max_memory_size = 1 << 24
+
+pub type MemorySize = Int where 0 <= it <= max_memory_size
+
+// The code is kept apart from memory, so a program can't read or change it.
+pub data Program { code: List<Instruction>, memory_size: MemorySize, image: List<u8> }
+  where code.size <= u32.max_value() and image.size <= memory_size
+
+pub type Damaged =
+  | not_a_program
+  | truncated
+  | memory_too_large
+  | image_too_large
+  | bad_instruction(Int)
+  | bad_target(Int)
+
+pub Damaged is Shown {
+  fn text(self) -> Text {
+    match self {
+      :not_a_program => "this isn't a byte program (assemble a source file first)"
+      :truncated => "the program is cut short"
+      :memory_too_large => "the program asks for more than {max_memory_size} bytes of memory"
+      :image_too_large => "the program's data doesn't fit in its memory"
+      :bad_instruction(index) => "instruction {index} isn't valid"
+      :bad_target(index) => "instruction {index} branches outside the program"
+    }
+  }
+}
+
+pub fn Program.decode(bytes: [u8]) -> Program {
+  if not bytes.starts_with(magic) { fail Damaged.not_a_program }
+  if bytes.size < header_size { fail Damaged.truncated }
+  memory_size = MemorySize.of(bytes.load_le32(4)) else fail Damaged.memory_too_large
+  count = Int(bytes.load_le32(8))
+  code_end = header_size + count * encoded_size
+  if code_end > bytes.size { fail Damaged.truncated }
+  if bytes.size - code_end > memory_size { fail Damaged.image_too_large }
+
+  var code = List<Instruction>()
+  for index in 0..count {
+    word = bytes.load_le64(header_size + index * encoded_size)
+    decoded = Instruction.decode(word) else fail Damaged.bad_instruction(index)
+    if decoded.op.form == :branch and decoded.k > count { fail Damaged.bad_target(index) }
+    code.push(decoded)
+  }
+
+  Program { code, memory_size, image: bytes[code_end..] }
+}
+
+pub fn Program.encode(self) -> List<u8> {
+  var bytes = copy magic.bytes
+  bytes.put_le32(u32(@memory_size))
+  bytes.put_le32(u32(@code.size))
+  for each in @code { bytes.put_le64(each.encode()) }
+  bytes.extend(@image)
+  bytes
+}
+
+pub fn Program.listing(self) -> Text {
+  var text = ""
+  for index, each in @code { text.add("{index}: {each}\n") }
+  text
+}
