@@ -2,13 +2,20 @@
 import cli
 import io
 import system
+import ./assembler
 import ./program { Program }
 
 // Emulates a processor that guesses the values of slow loads.
 type Command =
-  | list(program: cli.File)  // print a byte program's instructions
+  | assemble(source: cli.File, Assemble)  // turn a text file into a byte program
+  | list(program: cli.File)               // print a byte program's instructions
+
+data Assemble {
+  out: cli.File,  // where to write the byte program
+}
 
 Command is cli.Cli
+Assemble is cli.Cli { out as "-o --out FILE" }
 
 // Each case holds the message for the user.
 type Failure = bad_input(Text) | write_failed(Text)
@@ -18,12 +25,27 @@ fn read_program(path: Path) -> Program {
   Program.decode(bytes) catch e { fail Failure.bad_input("{path}: {e}") }
 }
 
+fn assemble_file(source: Path, out: Path) {
+  text = io.read_text(source) catch e { fail Failure.bad_input("{e}") }
+  assembled = assembler.assemble(text) catch mistake {
+    fail Failure.bad_input("{source}:{mistake.line_number}: {mistake.problem.message}")
+  }
+
+  is_source = io.is_same_file(source, out) catch e { fail Failure.write_failed("{e}") }
+  if is_source {
+    fail Failure.bad_input("{out}: the output would replace the source")
+  }
+
+  io.save(out, assembled.encode()) catch e { fail Failure.write_failed("{e}") }
+}
+
 fn print(text: Str) {
   io.with_stdout(add => add(text)) catch e { fail Failure.write_failed("output was lost: {e}") }
 }
 
 fn perform(command: Command) {
   match command {
+    :assemble(source, options) => assemble_file(source.path(), options.out.path())
     :list(file) => print(read_program(file.path()).listing())
   }
 }

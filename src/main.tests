@@ -16,3 +16,18 @@ test "list prints a byte program, and refuses other files" with scenarios {
     expect run_command("list x") == refusal("\"x\": no such file or folder")
   })
 }
+
+test "assemble writes a byte program, or names the bad line" with scenarios {
+  with_tool(() => {
+    write_file("good.s", "top: ldw r1, [r1+4]\nbne r1, r0, top\n.words 4, 8")
+    expect run_command("assemble good.s -o p") == CommandResult {}
+    expect run_command("list p").stdout == "0: ldw r1, [r1+4]\n1: bne r1, r0, 0\n"
+    expect run_command("assemble good.s -o good.s")
+      == refusal("good.s: the output would replace the source")
+    expect run_command("assemble good.s -o missing/p").exit_code == 3
+
+    write_file("bad.s", "halt\nout 5")
+    expect run_command("assemble bad.s -o p")
+      == refusal("bad.s:2: expected a register from r0 to r15")
+  })
+}

@@ -1,0 +1,71 @@
+test "labels, comments, data and every form" {
+  source = """
+    ; A comment may have a colon: like this one.
+    start:  ldw r1, [r2 + 0x10]
+            add r1, r1, r3-1  ; and so may this: one
+            stb r1, [8]
+            beq r1, r0, end
+            blt r1, r2, start
+            out r15
+            halt
+    end:
+    .words 4, 0x01020304, -1
+    .bytes 1, 255
+    .memory 12
+    """
+
+  assembled = assemble(source)
+  expect assembled.listing().lines() == [
+    "0: ldw r1, [r2+16]",
+    "1: add r1, r1, r3-1",
+    "2: stb r1, [8]",
+    "3: beq r1, r0, 7",
+    "4: blt r1, r2, 0",
+    "5: out r15",
+    "6: halt",
+  ]
+
+  expect assembled.memory_size == 12
+  expect assembled.image == [0, 255, 0, 0, 4, 3, 2, 1, 255, 255, 255, 255]
+}
+
+test "any instruction's text assembles to that instruction" (original: Instruction) {
+  var usable = original
+  match usable.op.form {
+    :halt => usable = Instruction { op: :halt }
+    :output => usable = Instruction { op: :output, a: original.a }
+    :arithmetic => {}
+    :load => usable.b = 0
+    :store => usable.d = 0
+    :branch => usable = Instruction { ..original, d: 0, k: original.k % 2 }
+  }
+
+  expect assemble("{usable}").code == [usable]
+}
+
+fn mistake_in(source: Str) -> (Int, Problem)? {
+  _ = assemble(source) catch mistake { return (mistake.line_number, mistake.problem) }
+  none
+}
+
+test mistake_in {
+  "halt\n\njump 0"          => (3, :unknown_word)
+  ".word 0, 1"              => (1, :unknown_word)
+  "add r1, r2"              => (1, :wrong_operands)
+  ".words 0"                => (1, :wrong_operands)
+  "out r16"                 => (1, :bad_register)
+  "add r1, r1, 4294967295"  => none
+  "add r1, r1, 4294967296"  => (1, :bad_number)
+  "add r1, r1, -2147483648" => none
+  "add r1, r1, -2147483649" => (1, :bad_number)
+  "add r1, r1, r2+-1"       => (1, :bad_number)
+  ".bytes 0, 256"           => (1, :bad_byte)
+  "ldw r1, r2"              => (1, :bad_address)
+  "two words: halt"         => (1, :bad_label)
+  "a:\na:"                  => (2, :repeated_label)
+  "beq r0, r0, nowhere"     => (1, :unknown_target)
+  "beq r0, r0, 2"           => (1, :unknown_target)
+  ".memory 1\n.memory 1"    => (2, :repeated_memory)
+  ".memory 16777217"        => (1, :memory_too_large)
+  ".words 1, 0\n.memory 4"  => (1, :data_out_of_range)
+}
