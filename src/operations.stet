@@ -1,0 +1,62 @@
+// What the instructions compute, apart from when they compute it.
+import ./instruction { Op }
+
+pub table Fault    | message: Str {
+  division_by_zero | "division by zero"
+  outside_memory   | "an address outside memory"
+  misaligned       | "a word's address that isn't a multiple of 4"
+}
+
+// Returns none for a division by zero.
+pub inline fn calculate(op: Op, left: u32, right: u32) -> u32? {
+  match op {
+    :add => left +% right
+    :subtract => left -% right
+    :multiply => left *% right
+    :divide => left.checked_div(right)
+    :remainder => if right == 0 { none } else { left % right }
+    :bit_and => left & right
+    :bit_or => left | right
+    :bit_xor => left ^ right
+    :shift_left => left <<% (right % 32)
+    :shift_right => left >> (right % 32)
+    else => panic("only arithmetic is calculated")
+  }
+}
+
+pub inline fn is_taken(op: Op, left: u32, right: u32) -> Bool {
+  match op {
+    :if_equal => left == right
+    :if_unequal => left != right
+    :if_less => left < right
+    :if_at_least => left >= right
+    else => panic("only a branch is taken")
+  }
+}
+
+// The bytes that a load or a store touches.
+pub data Access { address: u32, is_word: Bool }
+
+pub fn Access.by(op: Op, address: u32) -> Access {
+  Access { address, is_word: op is :load_word | :store_word }
+}
+
+pub fn Access.size(self) -> Int {
+  if @is_word { 4 } else { 1 }
+}
+
+pub fn Access.fault(self, memory_size: Size) -> Fault? {
+  if Int(@address) + @size() > memory_size { return :outside_memory }
+  if @is_word and @address % 4 != 0 { :misaligned } else { none }
+}
+
+pub fn Access.overlaps(self, other: Access) -> Bool {
+  @address < Int(other.address) + other.size() and other.address < Int(@address) + @size()
+}
+
+// Returns what a load reads from a store of `stored`, or none if the store lacks any of its bytes.
+pub fn Access.read_from(self, store: Access, stored: u32) -> u32? {
+  offset = Int(@address) - Int(store.address)
+  if offset < 0 or offset + @size() > store.size() { return none }
+  if @is_word { stored } else { (stored >> (8 * offset)) & 0xff }
+}
