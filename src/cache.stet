@@ -1,0 +1,31 @@
+// A direct-mapped cache. It holds no data, and only decides how long a load takes.
+import ./design { Design, hit_cycles }
+
+const line_bytes = 64
+
+// No address is in the block that an empty line holds.
+type Line { block: u32 = u32.max_value(), filled_at: Int = 0 }
+
+pub type Cache { lines: List<Line>, miss_cycles: Int }
+
+pub fn Cache.new(design: Design) -> Cache {
+  Cache { lines: List.filled(design.cache_lines, Line {}), miss_cycles: design.miss_cycles }
+}
+
+// Returns how many cycles the load takes. A load whose line is on its way waits for the rest.
+pub inline fn Cache.load(edit self, address: u32, now: Int) -> Int {
+  block = address / line_bytes
+  edit line = @lines[Int(block) & (@lines.size - 1)]
+  if line.block != block { line = Line { block, filled_at: now + @miss_cycles } }
+  max(line.filled_at - now, hit_cycles)
+}
+
+test "a miss is slow, until its line arrives or is replaced" {
+  var cache = Cache.new(Design { cache_lines: 2 })
+  expect cache.load(0, 0) == 100
+  expect cache.load(63, 40) == 60
+  expect cache.load(64, 40) == 100
+  expect cache.load(0, 99) == 3
+  expect cache.load(128, 200) == 100
+  expect cache.load(0, 400) == 100
+}

@@ -1,0 +1,47 @@
+// The cycle in which each running instruction next needs attention, kept in a timing wheel.
+import ./design { Delay }
+import ./window { Id, Slots, each_slot, only, slot_count, slot_of }
+
+// This has to be above the longest Delay.
+const wheel_size = 1024
+
+pub type Timers {
+  wheel: [Slots; wheel_size] = [0; wheel_size],
+  due_at: [Int; slot_count] = [0; slot_count],
+  pub readonly running: Slots = 0,
+}
+
+pub fn Timers.new() -> Timers { Timers {} }
+
+pub inline fn Timers.set(edit self, id: Id, now: Int, delay: Delay) {
+  @wheel[(now + delay) & (wheel_size - 1)] |= only(id)
+  @due_at[slot_of(id)] = now + delay
+  @running |= only(id)
+}
+
+pub inline fn Timers.due(self, now: Int) -> Slots { @wheel[now & (wheel_size - 1)] }
+
+pub inline fn Timers.expire(edit self, id: Id, now: Int) {
+  @wheel[now & (wheel_size - 1)] &= ~only(id)
+  @running &= ~only(id)
+}
+
+pub fn Timers.cancel(edit self, slots: Slots) {
+  each_slot(slots & @running, slot => @expire(slot, @due_at[slot]))
+}
+
+pub fn Timers.earliest(self) -> Int? {
+  if @running == 0 { return none }
+  var earliest = Int.max_value()
+  each_slot(@running, slot => { earliest = min(earliest, @due_at[slot]) })
+  earliest
+}
+
+test "a timer is due in its cycle, unless it's canceled" {
+  var timers = Timers.new()
+  timers.set(1, 500, 1000)
+  timers.set(2, 500, 7)
+  expect timers.earliest() == 507 and timers.due(507) == only(2) and timers.due(508) == 0
+  timers.cancel(only(2) | only(3))
+  expect timers.earliest() == 1500 and timers.due(507) == 0 and timers.due(1500) == only(1)
+}
