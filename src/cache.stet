@@ -20,6 +20,12 @@ pub inline fn Cache.load(edit self, address: u32, now: Int) -> Int {
   max(line.filled_at - now, hit_cycles)
 }
 
+// A store's line is there at once. Otherwise a load that just follows it would miss.
+pub inline fn Cache.store(edit self, address: u32) {
+  block = address / line_bytes
+  @lines[Int(block) & (@lines.size - 1)] = Line { block }
+}
+
 test "a miss is slow, until its line arrives or is replaced" {
   var cache = Cache.new(Design { cache_lines: 2 })
   expect cache.load(0, 0) == 100
@@ -28,4 +34,6 @@ test "a miss is slow, until its line arrives or is replaced" {
   expect cache.load(0, 99) == 3
   expect cache.load(128, 200) == 100
   expect cache.load(0, 400) == 100
+  cache.store(4)
+  expect cache.load(0, 401) == 3
 }

@@ -1,0 +1,53 @@
+// How loads keep their order with stores, which don't reach memory until they're committed.
+part of machine
+
+// Works out the stores' addresses, oldest first, without waiting for the values to be stored.
+inline fn Machine.place_stores(edit self) {
+  while @window.oldest_of(@unplaced) is some(id) {
+    entry = @window.entries[slot_of(id)]
+    if not @window.has_value(entry.a_producer) { return }
+    address = @operand(entry.a_producer, entry.instruction.a) +% entry.instruction.k
+    @window.entries[slot_of(id)].outcome.address = address
+    @unplaced &= ~only(id)
+  }
+}
+
+// Returns the loads that have to wait, since an older store might write what they read.
+inline fn Machine.held_loads(self) -> Slots {
+  store = @window.oldest_of(@unplaced) else return 0
+  @window.loads & @window.younger_than(store)
+}
+
+inline fn Machine.stored_by(self, store: Id) -> Access {
+  entry = @window.entries[slot_of(store)]
+  Access.by(entry.instruction.op, entry.outcome.address)
+}
+
+// Returns the last store before a load that writes any of its bytes.
+inline fn Machine.store_feeding(self, load: Id, access: Access) -> Id? {
+  var stores = @window.stores & @window.older_than(load)
+  while @window.youngest_of(stores) is some(store) {
+    if access.overlaps(@stored_by(store)) { return store }
+    stores &= ~only(store)
+  }
+
+  none
+}
+
+// Returns how long the load takes, or none if it has to wait for a store.
+inline fn Machine.execute_load(edit self, id: Id, access: Access) -> Delay? {
+  if access.fault(@state.memory.size) is some(fault) {
+    @window.entries[slot_of(id)].outcome = Outcome { fault }
+    return 1
+  }
+
+  if @store_feeding(id, access) is some(store) {
+    if not @window.has_value(store) { return none }
+    value = try access.read_from(@stored_by(store), @window.entries[slot_of(store)].outcome.value)
+    @window.entries[slot_of(id)].outcome = Outcome { value }
+    return hit_cycles
+  }
+
+  @window.entries[slot_of(id)].outcome = Outcome { value: @state.read(access) }
+  @cache.load(access.address, @now)
+}
