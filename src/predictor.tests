@@ -1,0 +1,43 @@
+fn after(values: [u32]) -> History {
+  var history = History.new()
+  for value in values { history.learn(value) }
+  history
+}
+
+fn next_of(values: [u32], confidence: u8) -> u32? { after(values).guess(confidence, 0) }
+
+test next_of {
+  [], 0                        => none
+  [7], 0                       => 7
+  [0, 0], 1                    => none
+  [0, 0, 0], 1                 => 0
+  [10, 20, 30, 40], 2          => 50
+  [10, 20, 30, 40], 3          => none
+  [4, 2, 0], 1                 => 0xffff_fffe
+  [10, 20, 30, 40, 41], 1      => none
+  [1, 5, 1, 5, 1], 2           => 5
+  [0, 1, 2, 10, 11, 12, 20], 3 => 21
+}
+
+type Cycle = List<u32> where 1 <= it.size <= 4
+
+test "any short cycle of steps is followed any distance ahead" (
+  start: u32,
+  cycle: Cycle,
+  extra: u8,
+  skipped: u8,
+) {
+  seen = 12 + Int(extra)
+  var values: List<u32> = [start]
+  for i in 0..seen + skipped { values.push(values[i] +% cycle[i % cycle.size]) }
+  expect after(values[..seen]).guess(4, skipped) == values.last()
+}
+
+test "confidence lasts through a long run, and has to be earned again once it's lost" {
+  var history = after([u32(9); 1000])
+  expect history.guess(255, 0) == 9
+  history.lose_confidence()
+  expect history.guess(1, 0) is none
+  history.learn(9)
+  expect history.guess(1, 0) == 9 and history.guess(2, 0) is none
+}
