@@ -1,10 +1,12 @@
 // The dimensions of the machine.
+import ./guesses { max_guesses }
 import ./window { slot_count }
 
 pub const hit_cycles = 3
 pub const max_delay = 1000
 
 pub type WindowSize = Int where 1 <= it <= slot_count
+pub type GuessCount = Int where 1 <= it <= max_guesses
 pub type MissCycles = Int where hit_cycles < it <= max_delay
 pub type Delay = Int where 1 <= it <= max_delay
 
@@ -18,4 +20,7 @@ pub data Design {
   cache_lines: LineCount = 256,   // 64-byte lines in the cache
   miss_cycles: MissCycles = 100,  // cycles for a load that misses the cache
   refetch_cycles: Delay = 10,     // cycles to fetch again after discarding work
+  repair_cycles: Delay = 2,       // cycles to replace a wrong guess with the true value
+  guesses: GuessCount = 8,        // unconfirmed guesses at once, which is the bits in a mask
+  confidence: u8 = 4,             // steps in a row that must fit a pattern before a load is guessed
 }

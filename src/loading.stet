@@ -1,11 +1,12 @@
 // How loads keep their order with stores, which don't reach memory until they're committed.
 part of machine
 
-// Works out the stores' addresses, oldest first, without waiting for the values to be stored.
+// Works out the stores' addresses, oldest first, without waiting for the values to be stored. An
+// address that rests on a guess won't do, or a load that passed the store would rest on it too.
 inline fn Machine.place_stores(edit self) {
   while @window.oldest_of(@unplaced) is some(id) {
     entry = @window.entries[slot_of(id)]
-    if not @window.has_value(entry.a_producer) { return }
+    if not (@window.has_value(entry.a_producer) and @is_certain(entry.a_producer)) { return }
     address = @operand(entry.a_producer, entry.instruction.a) +% entry.instruction.k
     @window.entries[slot_of(id)].outcome.address = address
     @unplaced &= ~only(id)
@@ -45,9 +46,15 @@ inline fn Machine.execute_load(edit self, id: Id, access: Access) -> Delay? {
     if not @window.has_value(store) { return none }
     value = try access.read_from(@stored_by(store), @window.entries[slot_of(store)].outcome.value)
     @window.entries[slot_of(id)].outcome = Outcome { value }
+    @inherit_guesses(id, store)
     return hit_cycles
   }
 
-  @window.entries[slot_of(id)].outcome = Outcome { value: @state.read(access) }
-  @cache.load(access.address, @now)
+  value = @state.read(access)
+  @window.entries[slot_of(id)].outcome = Outcome { value }
+  cycles = @cache.load(access.address, @now)
+  if cycles == hit_cycles { return cycles }
+
+  @slow_loads |= only(id)
+  if @try_guess(id, Reply { value, arrives_at: @now + cycles }) { hit_cycles } else { cycles }
 }

@@ -3,16 +3,21 @@ import ./assembler { assemble }
 import ./interpreter { Finish, interpret }
 import ./samples { random_design, random_program }
 
+const policies = [Policy {}, Policy { repair: :selective }, Policy { repair: :discard }]
+
 test "a program does what it would do one instruction at a time" (seed: u32) {
   var rng = random.new(seed)
   for _ in 0..10 {
     (sample, limit) = (random_program(edit rng), 1 + rng.below(400))
-    expect Finish.of(run(sample, random_design(edit rng), limit).state) == interpret(sample, limit)
+    (design, expected) = (random_design(edit rng), interpret(sample, limit))
+    for policy in policies {
+      expect Finish.of(run(sample, design, policy, limit).state) == expected
+    }
   }
 }
 
 fn cycles_of(source: Str) -> Int {
-  run(assemble(".memory 256\n{source}"), Design {}, none).cycles
+  run(assemble(".memory 256\n{source}"), Design {}, Policy {}, none).cycles
 }
 
 // A lone halt is fetched in one cycle, starts in the next, and commits in the third.
@@ -34,5 +39,61 @@ test cycles_of {
 
 test "a fault beyond a mispredicted branch is never delivered" {
   source = ".memory 4\nldw r1, [0]\nbeq r1, r0, end\ndiv r1, r1, 0\nend: out r1"
-  expect run(assemble(source), Design {}, none).state.ending == :halted
+  expect run(assemble(source), Design {}, Policy {}, none).state.ending == :halted
+}
+
+// Runs `body` twice. Instruction 1 loads r2, which is 8 the first time and `second` the next, when
+// it's slow and is guessed to be 8 again. Each pass waits for the one before, through r9.
+fn with_guess(repair: Repair?, second: Int, body: Str) -> Run {
+  source = """
+    .memory 256
+    .words 64, 8
+    .words 128, {second}
+    top: add r1, r1, r9+64
+    ldw r2, [r1]
+    {body}
+    div r9, r2, -1
+    div r9, r9, 1
+    add r8, r0, 128
+    blt r1, r8, top
+    """
+
+  run(assemble(source), Design { confidence: 0 }, Policy { repair }, none)
+}
+
+test "a right guess lets dependent work finish in the load's shadow" {
+  body = "mul r3, r2, 5\nout r3"
+  guessed = with_guess(each(Repair.all), 8, body)
+  expect guessed.state.output == [40, 40]
+  expect guessed.cycles < with_guess(none, 8, body).cycles
+  expect guessed.tallies[1] == Tally { runs: 2, slow: 2, guesses: 1, right: 1 }
+}
+
+test "selective repair repeats the users of a wrong value, through registers and memory" {
+  users = "add r3, r2, 1\nstw r3, [0]\nldb r4, [0]\nout r4"
+  independent = "add r5, r5, 1\nstw r5, [4]\nldw r6, [4]\nout r6\nadd r3, r0, 0\nout r3"
+  selective = with_guess(:selective, 20, "{users}\n{independent}")
+  discard = with_guess(:discard, 20, "{users}\n{independent}")
+  expect selective.state.output == [9, 1, 0, 21, 2, 0] and discard.state == selective.state
+
+  // The two divisions after the body use the value too.
+  expect selective.tallies[1].repeated == 4 + 2
+  expect discard.tallies[1].repeated >= 4 + 2 + 6 + 2
+}
+
+test "a fault that comes only from a wrong guess is dropped" {
+  // On the second pass, r3 is 0 if r2 is guessed to be 8, and 4 with its true value of 12.
+  faulting = each("div r4, r1, r3", "ldw r4, [r3-4]", "stw r1, [r3-4]")
+  body = "shr r3, r1, 4\nsub r3, r2, r3\n{faulting}"
+  guessed = with_guess(each(Repair.all), 12, body)
+  expect guessed.state.ending == :halted and guessed.tallies[1].false_faults == 1
+  expect guessed.state == with_guess(none, 12, body).state
+}
+
+test "a real fault is delivered, whether the guess shows it or hides it" {
+  repair = each(Repair.all)
+  shown = with_guess(repair, 8, "shr r3, r1, 4\nsub r3, r2, r3\nrem r4, r1, r3")
+  expect shown.state.ending == :faulted(:division_by_zero, 4) and shown.tallies[1].right == 1
+  hidden = with_guess(repair, 1000, "ldw r3, [r2]\nout r2")
+  expect hidden.state.ending == :faulted(:outside_memory, 2) and hidden.state.output == [8]
 }

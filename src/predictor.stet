@@ -33,15 +33,15 @@ pub inline fn History.learn(edit self, value: u32) {
 // Call this as soon as a guess is found wrong, so that later ones don't make the same mistake.
 pub fn History.lose_confidence(edit self) { @streaks = [0; max_period] }
 
-// Returns the value that's expected after `skipped` others, if it's confident enough.
-pub inline fn History.guess(self, confidence: u8, skipped: Size) -> u32? {
-  // It guesses exactly when it has seen a value, and some pattern has held for long enough.
-  claim (result is not none)
-    == (@last is not none and any streak in @streaks { streak >= confidence })
+// Whether it has seen a value, and some pattern has held for `needed` steps in a row.
+pub inline fn History.is_confident(self, needed: u8) -> Bool {
+  @last is not none and @streaks.any(streak => streak >= needed)
+}
 
-  var value = try @last
+// Returns the value that's expected after `skipped` others.
+pub inline fn History.predict(self, skipped: Size) -> u32 {
+  var value = @last else panic("a load that has never run can't be predicted")
   period = @best_period()
-  if @streaks[period - 1] < confidence { return none }
   for i in 0..period {
     // The coming steps are the last `period` steps over again, so count the uses of each.
     value +%= @steps[i] *% u32.wrap((skipped + 1 + i) / period)

@@ -4,6 +4,10 @@ fn after(values: [u32]) -> History {
   history
 }
 
+fn History.guess(self, confidence: u8, skipped: Size) -> u32? {
+  if @is_confident(confidence) { @predict(skipped) } else { none }
+}
+
 fn next_of(values: [u32], confidence: u8) -> u32? { after(values).guess(confidence, 0) }
 
 test next_of {

@@ -16,6 +16,9 @@ pub fn random_design(edit rng: random.Rng) -> Design {
     cache_lines: pick(edit rng, [1, 1, 2, 4]),
     miss_cycles: pick(edit rng, [4, 9, 20, 45]),
     refetch_cycles: pick(edit rng, [1, 3, 10]),
+    repair_cycles: pick(edit rng, [1, 2, 7]),
+    guesses: pick(edit rng, [1, 3, 8, 16]),
+    confidence: pick(edit rng, [0, 0, 1, 3]),
   }
 }
 

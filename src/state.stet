@@ -1,5 +1,6 @@
 // All that's permanent: what the program can see, and what it leaves behind. Other modules can read
 // it, but only `commit` changes it.
+import ./guesses { Mask }
 import ./instruction { Instruction, register_count }
 import ./operations { Access, Fault }
 import ./program { Program }
@@ -30,7 +31,16 @@ pub inline fn State.read(self, access: Access) -> u32 {
 }
 
 // Makes an outcome permanent, or delivers its fault.
-pub inline fn State.commit(edit self, index: Int, instruction: Instruction, outcome: Outcome) {
+pub inline fn State.commit(
+  edit self,
+  index: Int,
+  instruction: Instruction,
+  outcome: Outcome,
+  depends_on: Mask,
+) {
+  // No result becomes permanent, and no fault is delivered, while it depends on a guess.
+  proved require depends_on == 0
+
   // An instruction that faults changes nothing else.
   claim if outcome.fault is some(fault) {
     identical(self, State { ..old self, ending: :faulted(fault, index) })

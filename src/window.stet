@@ -105,6 +105,14 @@ pub inline fn Window.publish(edit self, id: Id) {
   @wake(@entries[slot_of(id)].consumers & @waiting)
 }
 
+// Takes back a value that was wrong, and makes the instructions that used it wait again.
+pub fn Window.withdraw(edit self, id: Id, users: Slots) {
+  @usable &= ~(only(id) | users)
+  @waiting |= users
+  @ready = 0
+  @wake(@waiting)
+}
+
 inline fn Window.wake(edit self, candidates: Slots) {
   each_slot(candidates, slot => {
     entry = @entries[slot]
