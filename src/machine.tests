@@ -1,6 +1,7 @@
 import random
 import ./assembler { assemble }
 import ./interpreter { Finish, interpret }
+import ./plain_machine { time_plainly }
 import ./samples { random_design, random_program }
 
 const policies = [Policy {}, Policy { repair: :selective }, Policy { repair: :discard }]
@@ -13,6 +14,18 @@ test "a program does what it would do one instruction at a time" (seed: u32) {
     for policy in policies {
       expect Finish.of(run(sample, design, policy, limit).state) == expected
     }
+  }
+}
+
+// The plain machine repeats just what really used a wrong value, so this checks the masks.
+test "every cycle and every tally is the plain machine's" (seed: u32) {
+  var rng = random.new(seed)
+  (sample, design) = (random_program(edit rng), random_design(edit rng))
+  never_guessed: Int? = if rng.chance(0.2) { rng.below(sample.code.size) } else { none }
+  for Policy { repair, .. } in policies {
+    policy = Policy { repair, never_guessed }
+    fast = run(sample, design, policy, 200)
+    expect (fast.cycles, fast.tallies) == time_plainly(sample, design, policy, 200)
   }
 }
 
@@ -96,4 +109,20 @@ test "a real fault is delivered, whether the guess shows it or hides it" {
   expect shown.state.ending == :faulted(:division_by_zero, 4) and shown.tallies[1].right == 1
   hidden = with_guess(repair, 1000, "ldw r3, [r2]\nout r2")
   expect hidden.state.ending == :faulted(:outside_memory, 2) and hidden.state.output == [8]
+}
+
+// Without this, the two tests of random programs could pass by never guessing.
+test "the random programs meet every kind of event" {
+  var rng = random.new(1), tallies = List<Tally>(), fault_count = 0
+  for _ in 0..300 {
+    sample = random_program(edit rng)
+    result = run(sample, random_design(edit rng), Policy { repair: :selective }, 200)
+    tallies.extend(result.tallies)
+    fault_count += Int(result.state.ending is some(:faulted(_, _)))
+  }
+
+  expect 30 < fault_count < 150
+  expect tallies.sum(each => each.right) > 300 and tallies.sum(each => each.wrong) > 300
+  expect tallies.sum(each => each.guesses - each.right - each.wrong) > 100
+  expect tallies.sum(each => each.false_faults) > 10
 }

@@ -29,7 +29,8 @@ pub fn random_program(edit rng: random.Rng) -> Program {
   noise = pick(edit rng, [0.0, 0.05, 0.3])
   for address in 0..memory_size by 4 {
     regular = if is_constant { stride } else { (address + stride) % 896 }
-    image.put_le32(u32(if rng.chance(noise) { 4 * rng.below(224) } else { regular }))
+    irregular = if rng.chance(0.2) { rng.below(2 * memory_size) } else { 4 * rng.below(224) }
+    image.put_le32(u32(if rng.chance(noise) { irregular } else { regular }))
   }
 
   var code = List<Instruction>()
