@@ -1,0 +1,46 @@
+// Runs one program without guessing and with each kind of repair, and measures what each load
+// gains.
+import parallel
+import ./design { Design }
+import ./machine { Policy, Repair, Run, Tally }
+import ./program { Program }
+
+// `gained` is how many more cycles the run takes if this load is never guessed.
+pub data Load { index: Int, tally: Tally, gained: Int }
+
+// `loads` has each load that was committed or guessed.
+pub data Trial { repair: Repair, cycles: Int, loads: List<Load> }
+
+pub data Study { baseline: Run, trials: List<Trial> }
+
+pub fn Study.of(program: Program, design: Design, limit: Int?) -> Study {
+  baseline = machine.run(program, design, Policy {}, limit)
+  setup = Setup { program, design, limit, baseline }
+  trials = parallel.map(Repair.all, repair => setup.trial(repair))
+  Study { baseline, trials }
+}
+
+type Setup { program: read Program, design: Design, limit: Int?, baseline: read Run }
+
+fn Setup.run(self, policy: Policy) -> Run {
+  result = machine.run(@program, @design, policy, @limit)
+  if result.state != @baseline.state { panic("guessing changed what the program did") }
+  result
+}
+
+fn Setup.trial(self, repair: Repair) -> Trial {
+  Run { cycles, tallies, .. } = @run(Policy { repair })
+  var loads = List<Load>()
+  for index, tally in tallies {
+    if tally.runs > 0 or tally.guesses > 0 { loads.push(Load { index, tally, gained: 0 }) }
+  }
+
+  // For a load that made no guess, this would be the same run again.
+  loads.parallel_each((_, edit load) => {
+    if load.tally.guesses > 0 {
+      load.gained = @run(Policy { repair, never_guessed: load.index }).cycles - cycles
+    }
+  })
+
+  Trial { repair, cycles, loads }
+}

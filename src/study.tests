@@ -1,0 +1,35 @@
+import random
+import ./assembler { assemble }
+import ./plain_machine { time_plainly }
+import ./samples { random_design, random_program }
+
+test "a load gains what the plain machine loses without its guesses" (seed: u32) {
+  var rng = random.new(seed)
+  (sample, design) = (random_program(edit rng), random_design(edit rng))
+  study = Study.of(sample, design, 80)
+  expect study.trials.map(trial => trial.repair) == [:selective, :discard]
+  for Trial { repair, cycles, loads } in study.trials {
+    (plain_cycles, tallies) = time_plainly(sample, design, Policy { repair }, 80)
+    expect cycles == plain_cycles
+    expect loads.sum(load => load.tally.guesses) == tallies.sum(tally => tally.guesses)
+    for load in loads {
+      without = time_plainly(sample, design, Policy { repair, never_guessed: load.index }, 80)
+      expect load.tally == tallies[load.index] and load.gained == without.0 - cycles
+    }
+  }
+}
+
+test "the gain goes to the load whose guess earned it, and not to the one that stalls first" {
+  source = """
+    .memory 8192
+    next: ldw r2, [r1+4]  ; Nothing uses this, but it's the first to miss.
+    ldw r3, [r1]          ; The next address waits for this.
+    add r1, r1, r3+64
+    beq r0, r0, next
+    """
+
+  study = Study.of(assemble(source), Design {}, 400)
+  [unused, needed] = study.trials[0].loads else panic("there are two loads")
+  expect unused.tally.right > 0 and unused.gained <= 0
+  expect needed.gained == study.baseline.cycles - study.trials[0].cycles and needed.gained > 5000
+}
