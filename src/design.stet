@@ -1,4 +1,5 @@
-// The dimensions of the machine.
+// The dimensions of the machine. Each is an option of the `run` command.
+import cli
 import ./guesses { max_guesses }
 import ./window { slot_count }
 
@@ -24,3 +25,5 @@ pub data Design {
   guesses: GuessCount = 8,        // unconfirmed guesses at once, which is the bits in a mask
   confidence: u8 = 4,             // steps in a row that must fit a pattern before a load is guessed
 }
+
+pub Design is cli.Cli

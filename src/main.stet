@@ -3,18 +3,29 @@ import cli
 import io
 import system
 import ./assembler
+import ./design { Design }
 import ./program { Program }
+import ./report
+import ./study { Study }
 
 // Emulates a processor that guesses the values of slow loads.
 type Command =
+  | run(program: cli.File, Design, Stop)  // run a byte program, and report what guessing gains
   | assemble(source: cli.File, Assemble)  // turn a text file into a byte program
   | list(program: cli.File)               // print a byte program's instructions
+
+type Limit = Int where it >= 1
+
+data Stop {
+  limit: Limit?,  // stop after this many instructions
+}
 
 data Assemble {
   out: cli.File,  // where to write the byte program
 }
 
 Command is cli.Cli
+Stop is cli.Cli
 Assemble is cli.Cli { out as "-o --out FILE" }
 
 // Each case holds the message for the user.
@@ -43,11 +54,22 @@ fn print(text: Str) {
   io.with_stdout(add => add(text)) catch e { fail Failure.write_failed("output was lost: {e}") }
 }
 
-fn perform(command: Command) {
+// Returns 1 if the program faults, and otherwise 0.
+fn run_file(path: Path, design: Design, limit: Limit?) -> u8 {
+  loaded = read_program(path)
+  results = Study.of(loaded, design, limit)
+  print(report.describe(loaded, results))
+  if results.baseline.state.ending is some(:faulted(_, _)) { 1 } else { 0 }
+}
+
+fn perform(command: Command) -> u8 {
   match command {
+    :run(file, design, stop) => return run_file(file.path(), design, stop.limit)
     :assemble(source, options) => assemble_file(source.path(), options.out.path())
     :list(file) => print(read_program(file.path()).listing())
   }
+
+  0
 }
 
 fn report_error(exit_code: u8, message: Str) -> u8 {
@@ -57,11 +79,9 @@ fn report_error(exit_code: u8, message: Str) -> u8 {
 fn main() -> u8 {
   command = cli.read<Command>("guess") catch e { return cli.report(e) }
   perform(command) catch failure {
-    return match failure {
+    match failure {
       :bad_input(message) => report_error(2, message)
       :write_failed(message) => report_error(3, message)
     }
   }
-
-  0
 }
