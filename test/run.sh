@@ -18,7 +18,31 @@ expect_text() {
   grep -qF -- "$2" "$1" || { echo "expected '$2' in $1, but got: $(cat "$1")"; exit 1; }
 }
 
-expect_exit 2 "$PROGRAM" list missing
+examples=$(dirname "$0")/../examples
+
+# The outputs were worked out separately, from what each example's comments say that it does.
+try_example() {
+  expect_exit 0 "$PROGRAM" assemble "$examples/$1.s" -o "$1.bin"
+  expect_exit 0 "$PROGRAM" run "$1.bin"
+  expect_text out "$2"
+  mv out "$1.txt"
+  expect_exit 0 "$PROGRAM" run "$1.bin"
+  cmp out "$1.txt"
+}
+
+try_example list 'out 1918935452'
+try_example lookup 'out 4097286'
+try_example scattered 'out 4096'
+
+printf 'div r1, r1, 0\n' > fault.s
+expect_exit 0 "$PROGRAM" assemble fault.s -o fault.bin
+expect_exit 1 "$PROGRAM" run fault.bin
+expect_text out 'division by zero'
+
+expect_exit 2 "$PROGRAM" run fault.s
+expect_text err "isn't a byte program"
+
+expect_exit 2 "$PROGRAM" run missing
 expect_text err 'no such file or folder'
 
 expect_exit 0 "$PROGRAM" --help
