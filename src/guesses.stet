@@ -25,6 +25,10 @@ pub inline fn Guesses.is_guess(self, load: Slot) -> Bool { @own[load] != 0 }
 pub inline fn Guesses.begin(edit self, load: Slot) {
   require @open != 0xffff
 
+  // The guess gets a bit that marks this load's result, and no other.
+  claim @masks[load] & @own[load] != 0
+  claim every slot in 0..slot_count { slot == load or @masks[slot] & @own[load] == 0 }
+
   bit = ~@open & (@open + 1)
   @open |= bit
   @own[load] = bit

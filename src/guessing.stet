@@ -44,6 +44,13 @@ inline fn Machine.advance_guess(edit self, id: Id) {
 }
 
 fn Machine.repair(edit self, load: Id, true_value: u32) {
+  // Selective repair makes every user of the guess run again, and nothing else, and discards
+  // nothing.
+  claim if @policy.repair == :selective {
+    @window.waiting == (old @window.waiting) | (old @guesses).users_of(slot_of(load))
+      and @window.next == old @window.next
+  }
+
   index = @window.entries[slot_of(load)].index
   users = @guesses.users_of(slot_of(load))
   is_selective = @policy.repair == :selective

@@ -71,6 +71,13 @@ pub fn Instruction.decode(word: u64) -> Instruction? {
   if instruction.has_only_needed_fields() { instruction } else { none }
 }
 
+// Every valid instruction reads back as it was written.
+claim every instruction: Instruction {
+  if instruction.has_only_needed_fields() {
+    Instruction.decode(instruction.encode()) == instruction
+  }
+}
+
 pub Instruction is Shown {
   fn text(self) -> Text {
     name = @op.mnemonic
