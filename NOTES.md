@@ -12,3 +12,15 @@ SPEC.md is a brief, so the instruction set and the timing are invented. These ch
 4. A fault caused only by a wrong guess is never delivered to my program, and a real fault always is.
 5. A load is guessed only if it's slow and the machine is confident enough about it.
 6. The numbers in the report are what the machine really did, and are the same on every run.
+
+## Other rules
+- The cache is direct-mapped, and any number of misses may be in flight. A load whose line is on its way waits for the rest of that time, and is slow if that's longer than a hit.
+- A load on a wrong guess or a wrong path still fills the cache, so it can help or hurt later loads. A committed store puts its line in the cache at no cost.
+- A load waits until every older store's address is certain. It then takes its value from the latest store that overlaps it, in the time of a hit. If that store has only some of its bytes, it waits for the store to commit.
+- A guess can be used 3 cycles after its load starts. A slow load that isn't guessed when it starts is not guessed later in that wait.
+- The predictor learns from every committed load, slow or not. A wrong guess takes away its confidence in that load at once. With `--confidence 0`, a load is guessed once it has been committed at all.
+- Discarding happens after every wrong guess, even one that nothing has used yet.
+- Each branch has a two-bit counter, which starts by expecting a backward branch to be taken and a forward one not. A taken branch doesn't slow fetch.
+- Guesses and repeated instructions are counted on wrong paths too. A load's table row appears if it was committed or guessed.
+- A halt counts as an instruction, and one that faults doesn't.
+- A program's output is printed with the report, after all the runs have ended.

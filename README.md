@@ -1,3 +1,76 @@
 # guess
+An emulator of a processor that guesses the values of slow loads, and runs dependent instructions on the guesses. It runs a byte program with no guessing, with selective repair, and with discarding all later work, and reports what each load gains.
 
-An emulator of a processor that guesses the values of slow loads. SPEC.md describes it.
+    stet build
+    tmp/main assemble examples/list.s -o tmp/list.bin
+    tmp/main run tmp/list.bin
+
+    out 1918935452
+    Halted after 102,988 instructions.
+
+                        cycles  gained  speedup  guesses  accuracy  repeated  false faults
+    no guessing         812596
+    selective repair    166055  646541    4.89x     6920     98.0%      1851             2
+    discard later work  166679  645917    4.88x     6920     98.0%      1851             2
+
+    selective repair    runs  slow  guesses  right  wrong  accuracy  repeated  gained
+    13: ldw r2, [r1+4]  7913  7666        0      0      0         -         0       0
+    15: ldw r1, [r1]    7913  7666     6920   6303    124     98.0%      1851  646541
+
+    discard later work  runs  slow  guesses  right  wrong  accuracy  repeated  gained
+    13: ldw r2, [r1+4]  7913  7543        0      0      0         -         0       0
+    15: ldw r1, [r1]    7913  7543     6920   6303    124     98.0%      1851  645917
+
+| Column | Meaning |
+|-|-|
+| runs, slow | The load's committed runs, and how many of them had to wait for memory |
+| guesses | All that were made. One that's thrown away before its check is neither right nor wrong |
+| accuracy | Right guesses as a share of those checked. Discarding drops more unchecked, so it can score higher |
+| repeated | Instructions that had started, and were undone by a wrong guess |
+| false faults | Faults that rested on a wrong guess, and were dropped |
+| gained | For a run, the cycles saved over no guessing. For a load, how many more the run takes if that load alone is never guessed. It can be negative |
+
+Change the machine with the options that `tmp/main run --help` lists, as in `tmp/main run tmp/list.bin --guesses 16 --confidence 2`. A program that never halts needs `--limit N`. `tmp/main list tmp/list.bin` prints the instructions. In examples/, lookup.s has work that a wrong guess needn't disturb, and scattered.s can't be guessed at all.
+
+The exit code is 1 if the program faults, 2 for bad input, and 3 if a result can't be written.
+
+One core emulates about 30 million instructions a second. A report takes three runs, and two more for each load that's guessed, which are spread over all cores.
+
+## Programs
+There are 16 registers of 32 bits, and r0 is always 0. Arithmetic is unsigned and wraps. Memory is little-endian, and is separate from the code.
+
+| Write | To |
+|-|-|
+| `add r1, r2, X`, and `sub mul div rem and or xor shl shr` | Set r1 to r2 + X, and so on. A shift's count is taken modulo 32 |
+| `ldw r1, [X]`, `ldb r1, [X]` | Load a word or a byte |
+| `stw r1, [X]`, `stb r1, [X]` | Store a word or a byte |
+| `beq r1, r2, TARGET`, and `bne blt bge` | Branch to a label or an instruction's number. `beq r0, r0, TARGET` always does |
+| `out r1` | Print a number |
+| `halt` | Stop, as running past the last instruction also does |
+| `name:` and `; words` | Make a label, or a comment |
+| `.memory N` | Have N bytes of memory, up to 16 MiB. The default is 1 MiB |
+| `.words ADDRESS, N, …` and `.bytes ADDRESS, N, …` | Say what memory starts with. The rest is 0 |
+
+X is a register, a number or both, as in `r3`, `0x40` or `r3-4`. A division by zero, an address outside memory or a misaligned word is a fault, which ends the program. To write byte programs with another tool, see the tops of src/program.stet and src/instruction.stet.
+
+## The machine
+- Instructions start out of order, oldest first, and commit in order. A multiplication takes 3 cycles, a division 12, a load that hits the cache 3, and the rest 1.
+- For each load, it remembers the last value and the four steps before it, and looks for steps that repeat with a period of 1 to 4. That covers constants, strides and short cycles. Its confidence is how many steps in a row have fitted.
+- A slow load is guessed if it's confident enough and a bit of the mask is free. Each result's mask is the union of its operands', including one that's passed through memory.
+- When memory answers, a right guess is cleared from every mask. After a wrong one, selective repair restarts the instructions that have its bit, while discarding fetches all later ones again.
+
+NOTES.md has the finer points of the timing.
+
+## What's proved, and what's tested
+Proved:
+- A result is committed, or its fault delivered, only if its mask is empty. An instruction that faults changes no register, memory or output.
+- Selective repair puts back to wait exactly the other instructions whose masks have the wrong guess, and discards none.
+- A new guess's bit is in no other result's mask, and freeing it leaves every other bit alone.
+- A valid instruction's bytes read back as that instruction.
+
+That a mask names just the guesses that its result really depends on is only tested, and so is everything else:
+- On random programs and machines, the output, registers, memory and ending are compared with a plain interpreter's.
+- The cycles, the counts and each load's gain are compared with those of a slow machine that has no masks, and follows the values that were really used.
+- The predictor, the assembler, damaged files, the report, and faults that a guess causes or hides have examples of their own.
+
+Each run that guesses is also checked, when it ends, to have the same output, registers, memory and ending as the run that doesn't.
