@@ -63,12 +63,12 @@ NOTES.md has the finer points of the timing.
 
 ## What's proved, and what's tested
 Proved:
-- A result is committed, or its fault delivered, only if its mask is empty. An instruction that faults changes no register, memory or output.
+- The one function that commits a result, or delivers its fault, is only ever given an empty mask. An instruction that faults changes no register, memory or output.
 - Selective repair puts back to wait exactly the other instructions whose masks have the wrong guess, and discards none.
 - A new guess's bit is in no other result's mask, and freeing it leaves every other bit alone.
-- A valid instruction's bytes read back as that instruction.
+- A valid instruction's bytes read back as that instruction. A release also proves that no file can crash the reader of byte programs.
 
-That a mask names just the guesses that its result really depends on is only tested, and so is everything else:
+That each result comes with a mask of just the guesses that it really depends on is only tested, and so is everything else:
 - On random programs and machines, the output, registers, memory and ending are compared with a plain interpreter's.
 - The cycles, the counts and each load's gain are compared with those of a slow machine that has no masks, and follows the values that were really used.
 - The predictor, the assembler, damaged files, the report, and faults that a guess causes or hides have examples of their own.
