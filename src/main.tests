@@ -1,5 +1,8 @@
 // These tests run the real main on a simulated machine.
+import random
 import server/scenarios { CommandResult, run_command, write_file }
+import ./plain_report { cells_of, report_plainly }
+import ./samples { random_design, random_program }
 
 fn with_tool(scene: fn()) { scenarios.run(main, autostart: false, scene) }
 
@@ -73,6 +76,25 @@ test "run reports both kinds of repair, and each load" with scenarios {
       """
 
     expect run_source(walk, "--limit 100 --confidence 1") == CommandResult { stdout: report }
+  })
+}
+
+fn options_for(design: Design) -> Text {
+  [
+    "--width {design.width} --window {design.window} --cache-lines {design.cache_lines}",
+    "--miss-cycles {design.miss_cycles} --refetch-cycles {design.refetch_cycles}",
+    "--repair-cycles {design.repair_cycles} --guesses {design.guesses}",
+    "--confidence {design.confidence}",
+  ].join(" ")
+}
+
+test "all that run prints is what the plain machine did" (seed: u32) with scenarios {
+  var rng = random.new(seed)
+  (sample, design) = (random_program(edit rng), random_design(edit rng))
+  with_tool(() => {
+    write_file("p", sample.encode())
+    printed = run_command("run p --limit 80 {options_for(design)}")
+    expect cells_of(printed.stdout) == report_plainly(sample, design, 80)
   })
 }
 
