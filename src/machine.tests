@@ -2,7 +2,7 @@ import random
 import ./assembler { assemble }
 import ./interpreter { Finish, interpret }
 import ./plain_machine { time_plainly }
-import ./samples { random_design, random_program }
+import ./samples { extreme_design, random_design, random_program, roomy_program }
 
 const policies = [Policy {}, Policy { repair: :selective }, Policy { repair: :discard }]
 
@@ -29,6 +29,25 @@ test "every cycle and every tally is the plain machine's" (seed: u32) {
   }
 }
 
+fn expect_plain_run(sample: Program, design: Design, limit: Int) {
+  for policy in policies {
+    fast = run(sample, design, policy, limit)
+    expect Finish.of(fast.state) == interpret(sample, limit)
+    expect (fast.cycles, fast.tallies) == time_plainly(sample, design, policy, limit)
+  }
+}
+
+test "the default machine is the plain one too" (seed: u32) {
+  var rng = random.new(seed)
+  expect_plain_run(roomy_program(edit rng), Design {}, 200)
+}
+
+test "a machine with extreme dimensions is the plain one too" (seed: u32) {
+  var rng = random.new(seed)
+  (sample, design) = (roomy_program(edit rng), extreme_design(edit rng))
+  expect_plain_run(sample, design, 200)
+}
+
 fn cycles_of(source: Str) -> Int {
   run(assemble(".memory 256\n{source}"), Design {}, Policy {}, none).cycles
 }
@@ -48,6 +67,38 @@ test cycles_of {
   "ldw r1, [0]\nstw r0, [r1+8]\nldw r2, [64]" => 202
   "bne r0, r0, 1"                          => 3
   "beq r0, r0, 1"                          => 15
+}
+
+test "the longest delays are waited out to the cycle" {
+  slowest = Design { miss_cycles: 1000, refetch_cycles: 1000 }
+  (source, cycles) = each(("ldw r1, [0]\nldw r2, [r1+64]", 2002), ("beq r0, r0, 1", 1005))
+  expect run(assemble(".memory 256\n{source}"), slowest, Policy {}, none).cycles == cycles
+}
+
+// This is test/large.sh's walk, made short enough for the plain machine. With guessing, each 17
+// nodes take 34 cycles to build, 48 to guess 16 of them, and 1000 to wait for the last.
+test "the largest machine walks a list in the plain one's time" {
+  rounds = each(2, 3)
+  nodes = 17 * rounds + 4
+  walk = assemble("""
+    .memory {64 * nodes}
+    add r9, r0, {64 * (nodes - 1)}
+    build: add r2, r1, 64
+    stw r2, [r1]
+    add r1, r2, 0
+    blt r1, r9, build
+    add r1, r0, 0
+    walk: ldw r1, [r1]
+    add r3, r3, 1
+    bne r1, r0, walk
+    out r3
+    """)
+
+  slowest = Design { miss_cycles: 1000, refetch_cycles: 1000, repair_cycles: 1000 }
+  largest = Design { ..slowest, width: 64, guesses: 16, cache_lines: 1 }
+  expect_plain_run(walk, largest, 1000)
+  expect policies.map(policy => run(walk, largest, policy, none).cycles)
+    == [1002 * nodes + 2006, 1082 * rounds + 9008, 1082 * rounds + 9009]
 }
 
 test "a fault beyond a mispredicted branch is never delivered" {
@@ -125,4 +176,16 @@ test "the random programs meet every kind of event" {
   expect tallies.sum(each => each.right) > 300 and tallies.sum(each => each.wrong) > 300
   expect tallies.sum(each => each.guesses - each.right - each.wrong) > 100
   expect tallies.sum(each => each.false_faults) > 10
+}
+
+test "the default and the extreme machines guess too, rightly and wrongly" {
+  is_default = each(true, false)
+  var rng = random.new(1), tallies = List<Tally>()
+  for _ in 0..100 {
+    design = if is_default { Design {} } else { extreme_design(edit rng) }
+    result = run(roomy_program(edit rng), design, Policy { repair: :selective }, 200)
+    tallies.extend(result.tallies)
+  }
+
+  expect tallies.sum(each => each.right) > 300 and tallies.sum(each => each.wrong) > 50
 }

@@ -5,8 +5,6 @@ import ./design { Design }
 import ./instruction { Instruction, Op, Register }
 import ./program { Program }
 
-const memory_size = 1024
-
 fn pick<T: Copy>(edit rng: random.Rng, choices: [T]) -> T { choices[rng.below(choices.size)] }
 
 pub fn random_design(edit rng: random.Rng) -> Design {
@@ -22,27 +20,74 @@ pub fn random_design(edit rng: random.Rng) -> Design {
   }
 }
 
+// Each dimension is its default, at or near one of its limits, or anything between. Such a machine
+// needs a `roomy_program`, since a small memory would all be in its cache.
+pub fn extreme_design(edit rng: random.Rng) -> Design {
+  usual = Design {}
+  Design {
+    width: dimension(edit rng, usual.width, 1, 64),
+    window: dimension(edit rng, usual.window, 1, 64),
+    cache_lines: 1 << dimension(edit rng, usual.cache_lines.trailing_zeros(), 0, 18),
+    miss_cycles: dimension(edit rng, usual.miss_cycles, 4, 1000),
+    refetch_cycles: dimension(edit rng, usual.refetch_cycles, 1, 1000),
+    repair_cycles: dimension(edit rng, usual.repair_cycles, 1, 1000),
+    guesses: dimension(edit rng, usual.guesses, 1, 16),
+    confidence: u8(dimension(edit rng, usual.confidence, 0, 8)),
+  }
+}
+
+fn dimension(edit rng: random.Rng, usual: Int, low: Int, high: Int) -> Int {
+  between = low + rng.below(high - low + 1)
+  pick(edit rng, [usual, usual, low, high - 1, high, between])
+}
+
 pub fn random_program(edit rng: random.Rng) -> Program {
-  var image = List<u8>()
   stride = pick(edit rng, [0, 4, 64, 68, 200])
   is_constant = rng.chance(0.3)
   noise = pick(edit rng, [0.0, 0.05, 0.3])
-  for address in 0..memory_size by 4 {
-    regular = if is_constant { stride } else { (address + stride) % 896 }
-    irregular = if rng.chance(0.2) { rng.below(2 * memory_size) } else { 4 * rng.below(224) }
+  image = random_words(edit rng, 1024, stride, is_constant, noise)
+  Program { code: random_loop(edit rng, []), memory_size: image.size, image }
+}
+
+// Each pass follows a pointer through twice as much memory as the default cache holds, so there's a
+// load that's still slow once the machine is confident about it.
+pub fn roomy_program(edit rng: random.Rng) -> Program {
+  stride = pick(edit rng, [64, 68, 200, 1024])
+  image = random_words(edit rng, 32_768, stride, is_constant: false, noise: 0.08)
+  chase = [Instruction { op: :load_word, d: 6, a: 6 }, Instruction { op: :add, d: 1, a: 6 }]
+  Program { code: random_loop(edit rng, chase), memory_size: image.size, image }
+}
+
+fn random_words(
+  edit rng: random.Rng,
+  size: Int,
+  stride: Int,
+  is_constant: Bool,
+  noise: F64,
+) -> List<u8> {
+  var image = List<u8>()
+  reach = size - 128
+  for address in 0..size by 4 {
+    regular = if is_constant { stride } else { (address + stride) % reach }
+    irregular = if rng.chance(0.2) { rng.below(2 * size) } else { 4 * rng.below(reach / 4) }
     image.put_le32(u32(if rng.chance(noise) { irregular } else { regular }))
   }
 
+  image
+}
+
+fn random_loop(edit rng: random.Rng, opening: [Instruction]) -> List<Instruction> {
   var code = List<Instruction>()
   for d in 1..5 {
     code.push(Instruction { op: :add, d: u8(d), k: u32(4 + 4 * rng.below(200)) })
   }
 
   loop_start = code.size
-  loop_end = loop_start + 2 + rng.below(14)
+  code.extend(opening)
+  loop_end = code.size + 2 + rng.below(14)
   while code.size < loop_end { add_random_code(edit code, edit rng, loop_end) }
   code.push(Instruction { op: pick(edit rng, [:if_equal, :if_at_least]), k: u32(loop_start) })
-  Program { code, memory_size, image }
+  code
 }
 
 fn add_random_code(edit code: List<Instruction>, edit rng: random.Rng, loop_end: Int) {

@@ -16,11 +16,24 @@ walk:   ldw r1, [r1]
         out r3
 END
 "$PROGRAM" assemble walk.s -o walk.bin
-for lines in 1 262144; do
-  "$PROGRAM" run walk.bin --width 64 --guesses 16 --cache-lines $lines --miss-cycles 1000 \
+
+# Takes the number of cache lines, and the cycles with no guessing and with each kind of repair.
+expect_cycles() {
+  "$PROGRAM" run walk.bin --width 64 --guesses 16 --cache-lines $1 --miss-cycles 1000 \
     --refetch-cycles 1000 --repair-cycles 1000 > report
-  grep -qx 'out 262144' report
-done
+  for line in 'out 262144$' "no guessing  *$2\$" "selective repair  *$3 " "discard later work  *$4 "; do
+    grep -q "^$line" report || { echo "expected '$line', but got: $(cat report)"; exit 1; }
+  done
+}
+
+# Every load misses. src/machine.tests checks these formulas against the plain machine.
+nodes=262144
+rounds=$((nodes / 17))
+expect_cycles 1 $((1002 * nodes + 2006)) $((1082 * rounds + 9008)) $((1082 * rounds + 9009))
+
+# Every load but the last takes 3 cycles instead of 1000. That one's guess is wrong.
+unguessed=$((1002 * nodes + 2006 - 997 * (nodes - 1)))
+expect_cycles 262144 $unguessed $((unguessed + 1000)) $((unguessed + 1001))
 
 awk 'BEGIN { for (i = 0; i < 500000; i++) print "ldb r2, [" i "]\nadd r1, r1, r2+1"; print "out r1" }' > long.s
 "$PROGRAM" assemble long.s -o long.bin
