@@ -1,5 +1,5 @@
 // The cycle in which each running instruction next needs attention, kept in a timing wheel.
-import ./design { Delay }
+import ./design { Delay, max_delay }
 import ./window { Id, Slots, each_slot, only, slot_count, slot_of }
 
 // This has to be above the longest Delay.
@@ -44,4 +44,10 @@ test "a timer is due in its cycle, unless it's canceled" {
   expect timers.earliest() == 507 and timers.due(507) == only(2) and timers.due(508) == 0
   timers.cancel(only(2) | only(3))
   expect timers.earliest() == 1500 and timers.due(507) == 0 and timers.due(1500) == only(1)
+}
+
+test "no delay is long enough to go round the wheel" {
+  var timers = Timers.new()
+  timers.set(1, 500, max_delay)
+  for now in 500..500 + max_delay { expect timers.due(now) == 0 }
 }
