@@ -43,6 +43,13 @@ pub Damaged is Shown {
 }
 
 pub fn Program.decode(bytes: [u8]) -> Program {
+  // No file can crash the reader, or keep it busy forever.
+  claim never panics
+  claim terminates
+
+  // It refuses just the damaged ones.
+  claim succeeds == is_well_formed(bytes)
+
   if not bytes.starts_with(magic) { fail Damaged.not_a_program }
   if bytes.size < header_size { fail Damaged.truncated }
   memory_size = MemorySize.of(bytes.load_le32(4)) else fail Damaged.memory_too_large
@@ -53,6 +60,8 @@ pub fn Program.decode(bytes: [u8]) -> Program {
 
   var code = List<Instruction>()
   for index in 0..count {
+    invariant every earlier in 0..index { has_instruction(bytes, earlier, count) }
+
     word = bytes.load_le64(header_size + index * encoded_size)
     decoded = Instruction.decode(word) else fail Damaged.bad_instruction(index)
     if decoded.op.form == :branch and decoded.k > count { fail Damaged.bad_target(index) }
@@ -60,6 +69,20 @@ pub fn Program.decode(bytes: [u8]) -> Program {
   }
 
   Program { code, memory_size, image: bytes[code_end..] }
+}
+
+spec fn is_well_formed(bytes: [u8]) -> Bool {
+  if bytes.size < 12 or not bytes.starts_with("GUES") { return false }
+  (memory_size, count) = (Int(bytes.load_le32(4)), Int(bytes.load_le32(8)))
+  0 <= bytes.size - 12 - 8 * count <= memory_size <= 1 << 24
+    and every index in 0..count { has_instruction(bytes, index, count) }
+}
+
+spec fn has_instruction(bytes: [u8], index: Int, count: Int) -> Bool {
+  0 <= index
+    and 20 + 8 * index <= bytes.size
+    and Instruction.decode(bytes.load_le64(12 + 8 * index)) is some(found)
+    and (found.op.form != :branch or found.k <= count)
 }
 
 pub fn Program.encode(self) -> List<u8> {
