@@ -1,19 +1,28 @@
 // A direct-mapped cache. It holds no data, and only decides how long a load takes.
-import ./design { Design, hit_cycles }
+import ./design { Design, MissCycles, hit_cycles }
 
 const line_bytes = 64
 
 // No address is in the block that an empty line holds.
 type Line { block: u32 = u32.max_value(), filled_at: Int = 0 }
 
-pub type Cache { lines: List<Line>, miss_cycles: Int }
+pub type Cache { lines: List<Line>, miss_cycles: MissCycles }
 
 pub fn Cache.new(design: Design) -> Cache {
   Cache { lines: List.filled(design.cache_lines, Line {}), miss_cycles: design.miss_cycles }
 }
 
+// Whether an address's line is missing, or won't have arrived in the time of a hit.
+pub spec fn Cache.is_slow(self, address: u32, now: Int) -> Bool {
+  not (@lines.get(Int(address / 64) & (@lines.size - 1)) is some(line)
+    and line.block == address / 64
+    and line.filled_at <= now + hit_cycles)
+}
+
 // Returns how many cycles the load takes. A load whose line is on its way waits for the rest.
 pub inline fn Cache.load(edit self, address: u32, now: Int) -> Int {
+  claim if (old self).is_slow(address, now) { result > hit_cycles } else { result == hit_cycles }
+
   block = address / line_bytes
   edit line = @lines[Int(block) & (@lines.size - 1)]
   if line.block != block { line = Line { block, filled_at: now + @miss_cycles } }

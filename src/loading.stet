@@ -37,6 +37,15 @@ inline fn Machine.store_feeding(self, load: Id, access: Access) -> Id? {
 
 // Returns how long the load takes, or none if it has to wait for a store.
 inline fn Machine.execute_load(edit self, id: Id, access: Access) -> Delay? {
+  // A load is guessed only if it has to wait for memory, and its own values have earned that.
+  claim before Guesses.begin(_, slot) {
+    index = (old @window).entries[slot].index
+    slot == slot_of(id)
+      and (old @cache).is_slow(access.address, old @now)
+      and (old @histories).get(index) is some(history)
+      and history.has_earned(old @design.confidence)
+  }
+
   if access.fault(@state.memory.size) is some(fault) {
     @window.entries[slot_of(id)].outcome = Outcome { fault }
     return 1

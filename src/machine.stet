@@ -65,6 +65,8 @@ const after_halt = Int.max_value()
 
 // Runs the program until it ends, or has committed `limit` instructions.
 pub fn run(program: Program, design: Design, policy: Policy, limit: Int?) -> Run {
+  claim never uses Guesses.begin except [Machine.execute_load]
+
   var machine = Machine {
     code: program.code,
     design,

@@ -14,16 +14,44 @@ pub type History {
   step_count: Int where 0 <= it <= max_period = 0,
   // streaks[p - 1] is how many steps in a row have equaled the one p before.
   streaks: [u8; max_period] = [0; max_period],
+  // Every value that it has learned, and those that came before its latest wrong guess.
+  pub readonly values: ProofOnly<List<u32>> = proof_only([]),
+  pub readonly doubted: ProofOnly<List<u32>> = proof_only([]),
+}
+  claim @last == @values.last() and @step_count == min(max(@values.size - 1, 0), max_period)
+  claim @doubted.size <= @values.size
+  claim every i in 0..@step_count { @steps[i] == step_to(@values, @values.size - 1 - i) }
+  claim every i in 0..max_period { repeats(@values, @doubted.size, i + 1, @streaks[i]) }
+
+spec fn step_to(values: [u32], at: Int) -> u32 {
+  if 0 < at < values.size { values[at] -% values[at - 1] } else { 0 }
+}
+
+// Whether each of the last `count` steps came at or after `since`, and equaled the one `period`
+// before.
+spec fn repeats(values: [u32], since: Int, period: Int, count: Int) -> Bool {
+  every at in values.size - count..values.size {
+    at >= since and at > period and step_to(values, at) == step_to(values, at - period)
+  }
+}
+
+// Whether the last `needed` steps, all since its latest wrong guess, really have fitted one
+// pattern.
+pub spec fn History.has_earned(self, needed: Int) -> Bool {
+  @values.size > 0 and any period in 1..5 { repeats(@values, @doubted.size, period, needed) }
 }
 
 pub fn History.new() -> History { History {} }
 
 pub inline fn History.learn(edit self, value: u32) {
+  claim @values == old @values + [value] and @doubted == old @doubted
+
+  @values = proof_only(@values + [value])
   previous = replace(edit @last, value) else return
   step = value -% previous
   for i in 0..max_period {
-    repeats = (i < @step_count) & (@steps[i] == step)
-    @streaks[i] = if repeats { @streaks[i].saturating_add(1) } else { 0 }
+    fits = (i < @step_count) & (@steps[i] == step)
+    @streaks[i] = if fits { @streaks[i].saturating_add(1) } else { 0 }
   }
 
   @steps = [step, @steps[0], @steps[1], @steps[2]]
@@ -31,10 +59,17 @@ pub inline fn History.learn(edit self, value: u32) {
 }
 
 // Call this as soon as a guess is found wrong, so that later ones don't make the same mistake.
-pub fn History.lose_confidence(edit self) { @streaks = [0; max_period] }
+pub fn History.lose_confidence(edit self) {
+  claim @values == old @values and @doubted == @values
+
+  @streaks = [0; max_period]
+  @doubted = @values
+}
 
 // Whether it has seen a value, and some pattern has held for `needed` steps in a row.
 pub inline fn History.is_confident(self, needed: u8) -> Bool {
+  claim if result { @has_earned(needed) }
+
   @last is not none and @streaks.any(streak => streak >= needed)
 }
 
