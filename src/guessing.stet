@@ -17,7 +17,7 @@ inline fn Machine.try_guess(edit self, id: Id, reply: Reply) -> Bool {
     skipped += Int(@window.entries[slot].index == index)
   })
 
-  @window.entries[slot_of(id)].outcome.value = @histories[index].predict(skipped)
+  @window.set_outcome(id, Outcome { value: @histories[index].predict(skipped) })
   @replies[slot_of(id)] = reply
   @guesses.begin(slot_of(id))
   @tallies[index].guesses += 1
@@ -65,7 +65,7 @@ fn Machine.repair(edit self, load: Id, true_value: u32) {
 
   @histories[index].lose_confidence()
 
-  @window.entries[slot_of(load)].outcome.value = true_value
+  @window.set_outcome(load, Outcome { value: true_value })
   @timers.set(load, @now, @design.repair_cycles)
   @window.withdraw(load, users)
   if is_selective { @cancel(users) } else { @refetch_after(load, index + 1) }

@@ -8,7 +8,7 @@ inline fn Machine.place_stores(edit self) {
     entry = @window.entries[slot_of(id)]
     if not (@window.has_value(entry.a_producer) and @is_certain(entry.a_producer)) { return }
     address = @operand(entry.a_producer, entry.instruction.a) +% entry.instruction.k
-    @window.entries[slot_of(id)].outcome.address = address
+    @window.set_outcome(id, Outcome { ..entry.outcome, address })
     @unplaced &= ~only(id)
   }
 }
@@ -47,20 +47,20 @@ inline fn Machine.execute_load(edit self, id: Id, access: Access) -> Delay? {
   }
 
   if access.fault(@state.memory.size) is some(fault) {
-    @window.entries[slot_of(id)].outcome = Outcome { fault }
+    @window.set_outcome(id, Outcome { fault })
     return 1
   }
 
   if @store_feeding(id, access) is some(store) {
     if not @window.has_value(store) { return none }
     value = try access.read_from(@stored_by(store), @window.entries[slot_of(store)].outcome.value)
-    @window.entries[slot_of(id)].outcome = Outcome { value }
+    @window.set_outcome(id, Outcome { value })
     @inherit_guesses(id, store)
     return hit_cycles
   }
 
   value = @state.read(access)
-  @window.entries[slot_of(id)].outcome = Outcome { value }
+  @window.set_outcome(id, Outcome { value })
   cycles = @cache.load(access.address, @now)
   if cycles == hit_cycles { return cycles }
 

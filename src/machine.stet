@@ -11,7 +11,7 @@ import ./predictor { History }
 import ./program { Program }
 import ./state { Outcome, State }
 import ./timers { Timers }
-import ./window { Entry, Id, Slots, Window, each_slot, only, slot_count, slot_of }
+import ./window { Entry, Id, Slots, Window, each_slot, includes, only, slot_count, slot_of }
 
 // What's thrown away after a wrong guess: the work that used it, or all later work.
 pub type Repair = selective | discard
@@ -169,7 +169,7 @@ inline fn Machine.execute(edit self, id: Id) -> Delay? {
   Instruction { op, k, .. } = entry.instruction
   a = @operand(entry.a_producer, entry.instruction.a)
   b = @operand(entry.b_producer, entry.instruction.b)
-  @window.entries[slot_of(id)].outcome = match op.form {
+  outcome = match op.form {
     :halt | :output => Outcome { value: a }
     :arithmetic => match calculate(op, a, b +% k) {
       some(value) => Outcome { value }
@@ -182,6 +182,7 @@ inline fn Machine.execute(edit self, id: Id) -> Delay? {
     :load => return @execute_load(id, Access.by(op, a +% k))
   }
 
+  @window.set_outcome(id, outcome)
   cycles_for(op)
 }
 
@@ -198,9 +199,7 @@ inline fn Machine.finish(edit self, id: Id) {
   if @guesses.is_guess(slot_of(id)) {
     @advance_guess(id)
   } else if entry.instruction.op.form == :branch {
-    if (entry.outcome.value != 0) != (@fetched_as_taken & only(id) != 0) {
-      @mispredicted |= only(id)
-    }
+    if (entry.outcome.value != 0) != includes(@fetched_as_taken, id) { @mispredicted |= only(id) }
   } else if entry.outcome.fault is none {
     @window.publish(id)
   }
@@ -241,7 +240,7 @@ fn Machine.refetch_after(edit self, id: Id, index: Int) {
 inline fn Machine.commit(edit self) {
   for _ in 0..min(@design.width, @window.size()) {
     id = @window.oldest
-    if (@window.waiting | @timers.running) & only(id) != 0 or @has_ended() { return }
+    if includes(@window.waiting | @timers.running, id) or @has_ended() { return }
     depends_on = @guesses.masks[slot_of(id)]
     if depends_on != 0 { return }
 
@@ -262,7 +261,7 @@ inline fn Machine.learn_from(edit self, id: Id) {
     :load => {
       @histories[index].learn(outcome.value)
       @tallies[index].runs += 1
-      @tallies[index].slow += Int(@slow_loads & only(id) != 0)
+      @tallies[index].slow += Int(includes(@slow_loads, id))
     }
     :store => @cache.store(outcome.address)
     :branch => {

@@ -2,6 +2,8 @@
 //
 // They're kept in a ring of 64 slots, so any set of them is one word, and finding the oldest one
 // that's ready takes a rotate and a count of zeros.
+part proofs/slots
+
 import ./instruction { Instruction, register_count }
 import ./state { Outcome }
 
@@ -19,9 +21,27 @@ const long_committed: Id = -1
 pub inline fn slot_of(id: Id) -> Slot { id & (slot_count - 1) }
 pub inline fn only(id: Id) -> Slots { u64(1) << slot_of(id) }
 
+pub spec fn place(id: Int) -> Int { id & 63 }
+
+pub spec fn has(slots: Slots, id: Int) -> Bool {
+  opaque
+  (slots >> place(id)) & 1 == 1
+}
+
+pub inline fn includes(slots: Slots, id: Id) -> Bool {
+  claim result == has(slots, id)
+
+  slots & only(id) != 0
+}
+
 pub inline fn each_slot(slots: Slots, visit: fn(Slot)) {
   var remaining = slots
   while remaining != 0 {
+    invariant every slot in 0..slot_count {
+      if has(remaining, slot) { has(slots, slot) }
+    }
+
+    proof ends(remaining)
     visit(remaining.trailing_zeros())
     remaining &= remaining - 1
   }
@@ -38,7 +58,7 @@ pub data Entry {
 }
 
 pub type Window {
-  pub entries: [Entry; slot_count] = [Entry {}; slot_count],
+  pub readonly entries: [Entry; slot_count] = [Entry {}; slot_count],
   latest_writer: [Id; register_count] = [long_committed; register_count],
   pub readonly oldest: Id = 0,
   pub readonly next: Id = 0,
@@ -48,30 +68,98 @@ pub type Window {
   pub readonly loads: Slots = 0,
   pub readonly stores: Slots = 0,
 }
+  claim 0 <= @oldest <= @next <= @oldest + slot_count
+  // An operand comes from the last earlier instruction that writes its register.
+  claim every id in @oldest..@next {
+    entry = @entry(id)
+    @is_last_writer(entry.a_producer, entry.instruction.a, id)
+      and @is_last_writer(entry.b_producer, entry.instruction.b, id)
+      and @is_last_writer(entry.previous_writer, entry.instruction.d, id)
+  }
+  claim every register in 0..register_count {
+    @is_last_writer(@latest_writer[register], register, @next)
+  }
+
+pub spec fn Window.entry(self, id: Int) -> Entry { @entries[place(id)] }
+
+// Whether `writer` is the last instruction before `reader` to write the register. If there's none
+// in the window, any committed one will do.
+pub spec fn Window.is_last_writer(self, writer: Int, register: Int, reader: Int) -> Bool {
+  last_writer_in(@entries, @oldest, writer, register, reader)
+}
+
+spec fn last_writer_in(
+  entries: [Entry; slot_count],
+  oldest: Int,
+  writer: Int,
+  register: Int,
+  reader: Int,
+) -> Bool {
+  writer < reader
+    and (writer < oldest or (register != 0 and entries[place(writer)].instruction.d == register))
+    and every id in oldest..reader {
+      id <= writer or register == 0 or entries[place(id)].instruction.d != register
+    }
+}
+
+pub spec fn Window.has_operands(self, id: Int) -> Bool {
+  Entry { a_producer, b_producer, .. } = @entry(id)
+  (a_producer < @oldest or has(@usable, a_producer))
+    and (b_producer < @oldest or has(@usable, b_producer))
+}
 
 pub fn Window.new() -> Window { Window {} }
 
 pub fn Window.size(self) -> Int { @next - @oldest }
 
 pub inline fn Window.oldest_of(self, slots: Slots) -> Id? {
+  claim if result is some(id) { @oldest <= id < @oldest + slot_count and has(slots, id) }
+  claim every id in @oldest..@oldest + slot_count {
+    if has(slots, id) { result is some(first) and first <= id }
+  }
+
   if slots == 0 { return none }
+  proof @rotated_ends(slots)
   @oldest + slots.rotate_right(slot_of(@oldest)).trailing_zeros()
 }
 
 pub inline fn Window.youngest_of(self, slots: Slots) -> Id? {
+  claim if result is some(id) { @oldest <= id < @oldest + slot_count and has(slots, id) }
+  claim every id in @oldest..@oldest + slot_count {
+    if has(slots, id) { result is some(last) and id <= last }
+  }
+
   if slots == 0 { return none }
+  proof @rotated_ends(slots)
   @oldest + slot_count - 1 - slots.rotate_right(slot_of(@oldest)).leading_zeros()
 }
 
-pub inline fn Window.older_than(self, id: Id) -> Slots { span(@oldest, id - @oldest) }
-pub inline fn Window.younger_than(self, id: Id) -> Slots { span(id + 1, @next - id - 1) }
+pub inline fn Window.older_than(self, id: Id) -> Slots {
+  claim every other in @oldest..@oldest + slot_count { has(result, other) == (other < id) }
+
+  span(@oldest, id - @oldest)
+}
+
+pub inline fn Window.younger_than(self, id: Id) -> Slots {
+  claim if id >= @oldest {
+    every other in @oldest..@oldest + slot_count { has(result, other) == (id < other < @next) }
+  }
+
+  span(id + 1, @next - id - 1)
+}
 
 inline fn span(first: Id, count: Int) -> Slots {
+  claim every id in first - slot_count..first + slot_count {
+    has(result, id) == (place(id - first) < count)
+  }
+
   ((u64(1) << count) - 1).rotate_left(slot_of(first))
 }
 
 pub inline fn Window.has_value(self, producer: Id) -> Bool {
-  (producer < @oldest) | (@usable & only(producer) != 0)
+  claim result == (producer < @oldest or has(@usable, producer))
+
+  (producer < @oldest) | includes(@usable, producer)
 }
 
 pub inline fn Window.add(edit self, index: Int, instruction: Instruction) -> Id {
@@ -94,6 +182,10 @@ pub inline fn Window.add(edit self, index: Int, instruction: Instruction) -> Id 
   id
 }
 
+pub inline fn Window.set_outcome(edit self, id: Id, outcome: Outcome) {
+  @entries[slot_of(id)].outcome = outcome
+}
+
 pub inline fn Window.start(edit self, id: Id) {
   @waiting &= ~only(id)
   @ready &= ~only(id)
@@ -114,7 +206,21 @@ pub fn Window.withdraw(edit self, id: Id, users: Slots) {
 }
 
 inline fn Window.wake(edit self, candidates: Slots) {
+  claim identical(self, Window { ..old self, ready: @ready })
+  claim every id in @oldest..@oldest + slot_count {
+    if has(@ready, id) {
+      has(old @ready, id) or (has(candidates, id) and @has_operands(id))
+    }
+  }
+
   each_slot(candidates, slot => {
+    invariant identical(self, Window { ..old self, ready: @ready })
+    invariant every id in @oldest..@oldest + slot_count {
+      if has(@ready, id) {
+        has(old @ready, id) or (has(candidates, id) and @has_operands(id))
+      }
+    }
+
     entry = @entries[slot]
     is_ready = @has_value(entry.a_producer) & @has_value(entry.b_producer)
     @ready |= u64(Int(is_ready)) << slot
@@ -122,13 +228,22 @@ inline fn Window.wake(edit self, candidates: Slots) {
 }
 
 pub inline fn Window.remove_oldest(edit self) {
+  require @oldest < @next
+
   @forget(only(@oldest))
   @oldest += 1
 }
 
 pub fn Window.discard_after(edit self, id: Id) {
+  require @oldest <= id < @next
+
   @forget(@younger_than(id))
   while @next > id + 1 {
+    invariant id < @next <= old @next and @oldest == old @oldest and @entries == old @entries
+    invariant every register in 0..register_count {
+      @is_last_writer(@latest_writer[register], register, @next)
+    }
+
     @next -= 1
     entry = @entries[slot_of(@next)]
     @latest_writer[entry.instruction.d] = entry.previous_writer
