@@ -34,6 +34,20 @@ pub inline fn includes(slots: Slots, id: Id) -> Bool {
   slots & only(id) != 0
 }
 
+// Takes the lowest slot out of a set that isn't empty.
+pub inline fn pop_slot(edit slots: Slots) -> Slot {
+  proved require slots != 0
+  claim has(old slots, result)
+  claim every slot in 0..slot_count {
+    has(slots, slot) == (has(old slots, slot) and slot != result)
+  }
+
+  proof ends(slots)
+  slot = slots.trailing_zeros()
+  slots &= slots - 1
+  slot
+}
+
 pub inline fn each_slot(slots: Slots, visit: fn(Slot)) {
   var remaining = slots
   while remaining != 0 {
@@ -41,9 +55,7 @@ pub inline fn each_slot(slots: Slots, visit: fn(Slot)) {
       if has(remaining, slot) { has(slots, slot) }
     }
 
-    proof ends(remaining)
-    visit(remaining.trailing_zeros())
-    remaining &= remaining - 1
+    visit(pop_slot(edit remaining))
   }
 }
 
