@@ -238,6 +238,8 @@ fn Machine.refetch_after(edit self, id: Id, index: Int) {
 }
 
 inline fn Machine.commit(edit self) {
+  claim @window.next == old @window.next
+
   for _ in 0..min(@design.width, @window.size()) {
     id = @window.oldest
     if includes(@window.waiting | @timers.running, id) or @has_ended() { return }

@@ -91,6 +91,24 @@ pub type Window {
   claim every register in 0..register_count {
     @is_last_writer(@latest_writer[register], register, @next)
   }
+  // An instruction is ready only if it's waiting and has its operands, and has no value while it
+  // waits.
+  claim every id in @oldest..@next {
+    (not has(@ready, id) or (has(@waiting, id) and @has_operands(id)))
+      and not has(@waiting & @usable, id)
+  }
+  claim every id in @oldest..@next {
+    form = @entry(id).instruction.op.form
+    has(@loads, id) == (form == :load) and has(@stores, id) == (form == :store)
+  }
+  // The other slots are in no set.
+  claim every id in @next..@oldest + slot_count {
+    not (has(@waiting, id)
+      or has(@ready, id)
+      or has(@usable, id)
+      or has(@loads, id)
+      or has(@stores, id))
+  }
 
 pub spec fn Window.entry(self, id: Int) -> Entry { @entries[place(id)] }
 
@@ -188,9 +206,9 @@ pub inline fn Window.add(edit self, index: Int, instruction: Instruction) -> Id 
 
   @next += 1
   @waiting |= only(id)
-  if @has_value(a_producer) & @has_value(b_producer) { @ready |= only(id) }
   if instruction.op.form == :load { @loads |= only(id) }
   if instruction.op.form == :store { @stores |= only(id) }
+  if @has_value(a_producer) & @has_value(b_producer) { @ready |= only(id) }
   id
 }
 
@@ -205,12 +223,17 @@ pub inline fn Window.start(edit self, id: Id) {
 
 // Lets other instructions use this one's value.
 pub inline fn Window.publish(edit self, id: Id) {
+  require @oldest <= id < @next and not includes(@waiting, id)
+
   @usable |= only(id)
-  @wake(@entries[slot_of(id)].consumers & @waiting)
+  @wake(@entries[slot_of(id)].consumers)
 }
 
 // Takes back a value that was wrong, and makes the instructions that used it wait again.
 pub fn Window.withdraw(edit self, id: Id, users: Slots) {
+  require users & ~@younger_than(id) == 0 and @oldest <= id
+
+  prove every slot in 0..slot_count { not has(users & ~@younger_than(id), slot) }
   @usable &= ~(only(id) | users)
   @waiting |= users
   @ready = 0
@@ -219,37 +242,40 @@ pub fn Window.withdraw(edit self, id: Id, users: Slots) {
 
 inline fn Window.wake(edit self, candidates: Slots) {
   claim identical(self, Window { ..old self, ready: @ready })
-  claim every id in @oldest..@oldest + slot_count {
-    if has(@ready, id) {
-      has(old @ready, id) or (has(candidates, id) and @has_operands(id))
-    }
-  }
 
-  each_slot(candidates, slot => {
-    invariant identical(self, Window { ..old self, ready: @ready })
+  var woken: Slots = 0
+  each_slot(candidates & @waiting, slot => {
     invariant every id in @oldest..@oldest + slot_count {
-      if has(@ready, id) {
-        has(old @ready, id) or (has(candidates, id) and @has_operands(id))
-      }
+      if has(woken, id) { has(@waiting, id) and @has_operands(id) }
     }
 
     entry = @entries[slot]
     is_ready = @has_value(entry.a_producer) & @has_value(entry.b_producer)
-    @ready |= u64(Int(is_ready)) << slot
+    woken |= u64(Int(is_ready)) << slot
   })
+
+  @ready |= woken
 }
 
 pub inline fn Window.remove_oldest(edit self) {
-  require @oldest < @next
+  require @oldest < @next and not includes(@waiting, @oldest)
 
-  @forget(only(@oldest))
+  prove not has(@ready, @oldest)
+  @usable &= ~only(@oldest)
+  @loads &= ~only(@oldest)
+  @stores &= ~only(@oldest)
   @oldest += 1
 }
 
 pub fn Window.discard_after(edit self, id: Id) {
   require @oldest <= id < @next
 
-  @forget(@younger_than(id))
+  discarded = @younger_than(id)
+  @waiting &= ~discarded
+  @ready &= ~discarded
+  @usable &= ~discarded
+  @loads &= ~discarded
+  @stores &= ~discarded
   while @next > id + 1 {
     invariant id < @next <= old @next and @oldest == old @oldest and @entries == old @entries
     invariant every register in 0..register_count {
@@ -260,12 +286,4 @@ pub fn Window.discard_after(edit self, id: Id) {
     entry = @entries[slot_of(@next)]
     @latest_writer[entry.instruction.d] = entry.previous_writer
   }
-}
-
-inline fn Window.forget(edit self, slots: Slots) {
-  @waiting &= ~slots
-  @ready &= ~slots
-  @usable &= ~slots
-  @loads &= ~slots
-  @stores &= ~slots
 }

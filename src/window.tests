@@ -31,7 +31,7 @@ test "a discarded instruction is nobody's producer" {
 test "a full window keeps its order wherever it starts in the ring" {
   var window = Window.new()
   for _ in 0..each(0, 1, 63, 100) {
-    _ = window.add_copy(0, 0)
+    window.start(window.add_copy(0, 0))
     window.remove_oldest()
   }
 
