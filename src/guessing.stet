@@ -26,30 +26,73 @@ inline fn Machine.try_guess(edit self, id: Id, reply: Reply) -> Bool {
 
 // A guessed load is due twice: when the miss is noticed, and when memory answers.
 inline fn Machine.advance_guess(edit self, id: Id) {
+  spec earlier = (old self).core()
+  spec guess = earlier.work(id)
+  proved require earlier.is_sound(),
+    earlier.has_started(id),
+    guess.own_guess != 0,
+    not guess.is_running
+  claim @core().is_sound()
+
+  // A wrong guess's bit is freed only once all that used it has been restarted or discarded.
+  claim if @core().work(id).own_guess == 0 and guess.outcome.value != guess.reply {
+    every user in earlier.window.oldest..earlier.window.next {
+      if earlier.has_used(user, id) { not @core().has_started(user) }
+    }
+  }
+
+  proof earlier.look_at(id)
   reply = @replies[slot_of(id)]
   if @now < reply.arrives_at {
     @window.publish(id)
     @timers.set(id, @now, reply.arrives_at - @now)
+    proof moved_on(earlier, @core(), id)
     return
   }
 
   entry = @window.entries[slot_of(id)]
-  if entry.outcome.value == reply.value {
-    @tallies[entry.index].right += 1
-  } else {
-    @repair(id, reply.value)
-  }
+  if entry.outcome.value == reply.value { @tallies[entry.index].right += 1 } else { @repair(id) }
 
-  @guesses.end(slot_of(id))
+  @confirm(id)
 }
 
-fn Machine.repair(edit self, load: Id, true_value: u32) {
-  // Selective repair makes every user of the guess run again, and nothing else, and discards
-  // nothing.
-  claim if @policy.repair == :selective {
-    @window.waiting == (old @window.waiting) | (old @guesses).users_of(slot_of(load))
-      and @window.next == old @window.next
+// Frees a load's bit, now that its value is the true one.
+inline fn Machine.confirm(edit self, load: Id) {
+  spec earlier = (old self).core()
+  proved require earlier.is_sound(), earlier.has_started(load)
+  proved require earlier.work(load).outcome.value == earlier.work(load).reply
+  claim @core().is_sound() and @window == old @window
+
+  @guesses.end(slot_of(load))
+  spec bit = earlier.work(load).own_guess
+  prove every id in @window.oldest..@window.oldest + slot_count {
+    was = earlier.work(id)
+    @core().work(id) == Work { ..was, mask: was.mask & ~bit, own_guess: was.own_guess & ~bit }
+  } by {
+    unfold @core().work(id)
+    unfold earlier.work(id)
+    unfold earlier.work(load)
+    prove id == load or earlier.work(id).own_guess & bit == 0
+    union_clears(earlier.work(id).own_guess, 0, 0, 0, bit)
+    cases id == load
   }
+
+  proof guess_ended(earlier, @core(), load)
+}
+
+fn Machine.repair(edit self, load: Id) {
+  spec earlier = (old self).core()
+  spec guess = earlier.work(load)
+  proved require earlier.is_sound(),
+    earlier.has_started(load),
+    guess.own_guess != 0,
+    not guess.is_running
+  claim @core().is_sound() and @window.oldest == old @window.oldest
+
+  // Each user of the guess waits again, with no value, guess or timer left from its last try.
+  // Nothing else but the load changes, and selective repair discards nothing.
+  claim every id in @window.oldest..@window.next { @core().work(id) == earlier.repaired(id, load) }
+  claim @window.next == if @policy.repair == :selective { old @window.next } else { load + 1 }
 
   index = @window.entries[slot_of(load)].index
   users = @guesses.users_of(slot_of(load))
@@ -65,8 +108,28 @@ fn Machine.repair(edit self, load: Id, true_value: u32) {
 
   @histories[index].lose_confidence()
 
-  @window.set_outcome(load, Outcome { value: true_value })
+  prove @core() == earlier
+  proof earlier.users_are_self_contained(load, users)
+  @window.set_outcome(load, Outcome { value: @replies[slot_of(load)].value })
   @timers.set(load, @now, @design.repair_cycles)
   @window.withdraw(load, users)
-  if is_selective { @cancel(users) } else { @refetch_after(load, index + 1) }
+  spec withdrawn = @core()
+  prove every id in @window.oldest..@window.oldest + slot_count {
+    was = earlier.work(id)
+    withdrawn.work(id)
+      == if has(users, id) {
+        Work { ..was, is_waiting: true, is_usable: false }
+      } else {
+        earlier.repaired(id, load)
+      }
+  } by {
+    unfold withdrawn.work(id)
+    unfold earlier.work(id)
+    prove (place(id) == place(load)) == (id == load)
+    cases has(users, id), id == load
+  }
+
+  @cancel(users)
+  proof users_restarted(earlier, @core(), load)
+  if not is_selective { @refetch_after(load, index + 1) }
 }

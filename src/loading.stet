@@ -4,12 +4,20 @@ part of machine
 // Works out the stores' addresses, oldest first, without waiting for the values to be stored. An
 // address that rests on a guess won't do, or a load that passed the store would rest on it too.
 inline fn Machine.place_stores(edit self) {
+  proved require @core().is_sound()
+  claim @core().is_sound()
+
   while @window.oldest_of(@unplaced) is some(id) {
+    invariant @core().is_sound()
+
+    spec earlier = @core()
+    proof earlier.look_at(id)
     entry = @window.entries[slot_of(id)]
     if not (@window.has_value(entry.a_producer) and @is_certain(entry.a_producer)) { return }
     address = @operand(entry.a_producer, entry.instruction.a) +% entry.instruction.k
     @window.set_outcome(id, Outcome { ..entry.outcome, address })
     @unplaced &= ~only(id)
+    proof placed(earlier, @core(), id)
   }
 }
 
@@ -26,8 +34,15 @@ inline fn Machine.stored_by(self, store: Id) -> Access {
 
 // Returns the last store before a load that writes any of its bytes.
 inline fn Machine.store_feeding(self, load: Id, access: Access) -> Id? {
+  proved require @window.oldest <= load < @window.next
+  claim if result is some(store) { @window.oldest <= store < load }
+
   var stores = @window.stores & @window.older_than(load)
   while @window.youngest_of(stores) is some(store) {
+    invariant every id in @window.oldest..@window.oldest + slot_count {
+      if has(stores, id) { id < load }
+    }
+
     if access.overlaps(@stored_by(store)) { return store }
     stores &= ~only(store)
   }
@@ -37,6 +52,14 @@ inline fn Machine.store_feeding(self, load: Id, access: Access) -> Id? {
 
 // Returns how long the load takes, or none if it has to wait for a store.
 inline fn Machine.execute_load(edit self, id: Id, access: Access) -> Delay? {
+  proved require @window.oldest <= id < @window.next,
+    @core().work(id) == @core().work(id).without_result()
+  claim if result is none {
+    @core() == (old self).core()
+  } else {
+    @core().has_executed((old self).core(), id)
+  }
+
   // A load is guessed only if it has to wait for memory, and its own values have earned that.
   claim before Guesses.begin(_, slot) {
     index = (old @window).entries[slot].index
@@ -48,6 +71,7 @@ inline fn Machine.execute_load(edit self, id: Id, access: Access) -> Delay? {
 
   if access.fault(@state.memory.size) is some(fault) {
     @window.set_outcome(id, Outcome { fault })
+    @feeders[slot_of(id)] = proof_only(-1)
     return 1
   }
 
@@ -55,12 +79,14 @@ inline fn Machine.execute_load(edit self, id: Id, access: Access) -> Delay? {
     if not @window.has_value(store) { return none }
     value = try access.read_from(@stored_by(store), @window.entries[slot_of(store)].outcome.value)
     @window.set_outcome(id, Outcome { value })
+    @feeders[slot_of(id)] = proof_only(store)
     @inherit_guesses(id, store)
     return hit_cycles
   }
 
   value = @state.read(access)
   @window.set_outcome(id, Outcome { value })
+  @feeders[slot_of(id)] = proof_only(-1)
   cycles = @cache.load(access.address, @now)
   if cycles == hit_cycles { return cycles }
 

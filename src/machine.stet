@@ -1,17 +1,19 @@
 // The processor. It fetches along predicted branches, starts instructions as their operands come,
 // oldest first, and commits them in program order.
-part guessing, loading
+part guessing, loading, soundness, proofs/steps
 
 import ./cache { Cache }
 import ./design { Delay, Design, hit_cycles }
-import ./guesses { Guesses }
+import ./guesses { Guesses, Mask }
 import ./instruction { Instruction, Op, Register }
 import ./operations { Access, calculate, is_taken }
 import ./predictor { History }
 import ./program { Program }
 import ./state { Outcome, State }
 import ./timers { Timers }
-import ./window { Entry, Id, Slots, Window, each_slot, includes, only, slot_count, slot_of }
+import ./window {
+  Entry, Id, Slots, Window, each_slot, has, includes, only, place, slot_count, slot_of,
+}
 
 // What's thrown away after a wrong guess: the work that used it, or all later work.
 pub type Repair = selective | discard
@@ -57,6 +59,8 @@ type Machine {
   slow_loads: Slots = 0,
   guesses: Guesses = Guesses.new(),
   replies: [Reply; slot_count] = [Reply {}; slot_count],
+  // For a load that took its value from a store in the window, that store.
+  feeders: [ProofOnly<Id>; slot_count] = [proof_only(-1); slot_count],
   histories: List<History>,
   tallies: List<Tally>,
 }
@@ -81,7 +85,13 @@ pub fn run(program: Program, design: Design, policy: Policy, limit: Int?) -> Run
     tallies: List.filled(program.code.size, Tally {}),
   }
 
-  while not machine.has_ended() { machine.run_cycle() }
+  prove machine.core().is_sound() by { unfold machine.core().is_sound() }
+  while not machine.has_ended() {
+    invariant machine.core().is_sound()
+
+    machine.run_cycle()
+  }
+
   Run { cycles: machine.now, state: take machine.state, tallies: take machine.tallies }
 }
 
@@ -90,8 +100,17 @@ inline fn Machine.has_ended(self) -> Bool {
 }
 
 fn Machine.run_cycle(edit self) {
+  proved require @core().is_sound()
+  claim @core().is_sound()
+
   @is_active = false
-  while @window.oldest_of(@timers.due(@now)) is some(id) { @finish(id) }
+  while @window.oldest_of(@timers.due(@now)) is some(id) {
+    invariant @core().is_sound()
+
+    prove has(@timers.due(@now), place(id))
+    @finish(id)
+  }
+
   @resolve_branches()
   @commit()
   if not @has_ended() {
@@ -113,44 +132,114 @@ fn Machine.next_event(self) -> Int {
 }
 
 inline fn Machine.fetch(edit self) {
+  proved require @core().is_sound()
+  claim @core().is_sound()
+
   if @now < @fetch_resumes_at { return }
   for _ in 0..min(@design.width, @design.window - @window.size()) {
-    index = @fetch_index
-    fetched = if index == @code.size { Instruction { op: :halt } } else { @code[index] }
-    id = @window.add(index, fetched)
-    @is_active = true
-    @fetch_index += 1
-    @fetched_as_taken &= ~only(id)
-    match fetched.op.form {
-      :branch => if @branch_counters[index] >= 2 {
-        @fetched_as_taken |= only(id)
-        @fetch_index = fetched.k
-      }
-      :store => @unplaced |= only(id)
-      :halt => {
-        @fetch_resumes_at = after_halt
-        return
-      }
-      :output | :arithmetic | :load => {}
+    invariant @core().is_sound()
+
+    if @fetch_one() == :halt {
+      @fetch_resumes_at = after_halt
+      return
     }
   }
 }
 
+inline fn Machine.fetch_one(edit self) -> Op {
+  proved require @core().is_sound()
+  claim @core().is_sound()
+
+  spec earlier = @core()
+  index = @fetch_index
+  fetched = if index == @code.size { Instruction { op: :halt } } else { @code[index] }
+  id = @window.add(index, fetched)
+  @is_active = true
+  @fetch_index += 1
+  @fetched_as_taken &= ~only(id)
+  match fetched.op.form {
+    :branch => if @branch_counters[index] >= 2 {
+      @fetched_as_taken |= only(id)
+      @fetch_index = fetched.k
+    }
+    :store => @unplaced |= only(id)
+    :halt | :output | :arithmetic | :load => {}
+  }
+
+  proof earlier.look_at(id)
+  proof fetched_one(earlier, @core())
+  fetched.op
+}
+
 inline fn Machine.start_ready(edit self) {
+  proved require @core().is_sound()
+  claim @core().is_sound()
+
   var candidates = @window.ready & ~@held_loads(), room = @design.width
   while room > 0 and @window.oldest_of(candidates) is some(id) {
+    invariant @core().is_sound()
+    invariant every each in @window.oldest..@window.oldest + slot_count {
+      if has(candidates, each) { has(@window.ready, each) }
+    }
+
     candidates &= ~only(id)
-    cycles = @execute(id) else continue
-    @inherit_guesses(id, @window.entries[slot_of(id)].a_producer)
-    @inherit_guesses(id, @window.entries[slot_of(id)].b_producer)
-    @window.start(id)
-    @timers.set(id, @now, cycles)
-    @is_active = true
-    room -= 1
+    if @try_start(id) { room -= 1 }
+  }
+}
+
+// Returns false if it's a load that has to wait for a store.
+inline fn Machine.try_start(edit self, id: Id) -> Bool {
+  proved require @core().is_sound(), @window.oldest <= id < @window.next, has(@window.ready, id)
+  claim @core().is_sound()
+  claim @window.oldest == old @window.oldest
+  claim @window.ready == if result { old @window.ready & ~only(id) } else { old @window.ready }
+
+  spec earlier = @core()
+  proof earlier.look_at(id)
+  cycles = @execute(id) else return false
+  spec executed = @core()
+  @launch(id, cycles)
+  proof started(earlier, executed, @core(), id)
+  true
+}
+
+inline fn Machine.launch(edit self, id: Id, cycles: Delay) {
+  spec earlier = (old self).core()
+  spec was = earlier.work(id)
+  proved require @window.oldest <= id < @window.next, not was.is_running
+  claim @core().is_step_of(earlier, id) and @window.ready == old @window.ready & ~only(id)
+  claim @core().work(id) == earlier.launched(id)
+
+  @inherit_guesses(id, @window.entries[slot_of(id)].a_producer)
+  @inherit_guesses(id, @window.entries[slot_of(id)].b_producer)
+  @window.start(id)
+  @timers.set(id, @now, cycles)
+  @is_active = true
+  proof {
+    unfold earlier.work(id)
+    unfold @core().work(id)
+    unfold earlier.work(was.a_producer)
+    unfold earlier.work(was.b_producer)
   }
 }
 
 inline fn Machine.inherit_guesses(edit self, id: Id, producer: Id) {
+  spec inherited = if producer < old @window.oldest {
+    Mask(0)
+  } else {
+    (old @guesses).masks[place(producer)]
+  }
+
+  claim @guesses.own == old @guesses.own
+  claim every slot in 0..slot_count {
+    @guesses.masks[slot]
+      == if slot == place(id) {
+        (old @guesses).masks[slot] | inherited
+      } else {
+        (old @guesses).masks[slot]
+      }
+  }
+
   if producer >= @window.oldest { @guesses.inherit(slot_of(id), slot_of(producer)) }
 }
 
@@ -165,6 +254,16 @@ inline fn Machine.operand(self, producer: Id, register: Register) -> u32 {
 
 // Works out an instruction's outcome, and returns how long that takes, or none if it can't start.
 inline fn Machine.execute(edit self, id: Id) -> Delay? {
+  proved require @window.oldest <= id < @window.next,
+    @core().work(id) == @core().work(id).without_result()
+  claim if result is none {
+    @core() == (old self).core()
+  } else {
+    @core().has_executed((old self).core(), id)
+  }
+
+  claim @window.ready == old @window.ready
+
   entry = @window.entries[slot_of(id)]
   Instruction { op, k, .. } = entry.instruction
   a = @operand(entry.a_producer, entry.instruction.a)
@@ -183,6 +282,7 @@ inline fn Machine.execute(edit self, id: Id) -> Delay? {
   }
 
   @window.set_outcome(id, outcome)
+  @feeders[slot_of(id)] = proof_only(-1)
   cycles_for(op)
 }
 
@@ -193,27 +293,49 @@ table cycles_for(op: Op) -> Delay {
 }
 
 inline fn Machine.finish(edit self, id: Id) {
+  proved require @core().is_sound(), @window.oldest <= id < @window.oldest + slot_count
+  proved require has(@timers.running, id), @timers.is_due(id, @now)
+  claim @core().is_sound()
+
+  spec earlier = @core()
+  proof earlier.look_at(id)
   @timers.expire(id, @now)
   @is_active = true
   entry = @window.entries[slot_of(id)]
   if @guesses.is_guess(slot_of(id)) {
+    proof moved_on(earlier, @core(), id)
     @advance_guess(id)
-  } else if entry.instruction.op.form == :branch {
+    return
+  }
+
+  if entry.instruction.op.form == :branch {
     if (entry.outcome.value != 0) != includes(@fetched_as_taken, id) { @mispredicted |= only(id) }
   } else if entry.outcome.fault is none {
     @window.publish(id)
   }
+
+  proof moved_on(earlier, @core(), id)
 }
 
 // A branch that rests on a guess doesn't turn fetch around. If it did, a wrong guess would discard
 // work that never used it.
 inline fn Machine.resolve_branches(edit self) {
+  proved require @core().is_sound()
+  claim @core().is_sound()
+
   var candidates = @mispredicted
   while @window.oldest_of(candidates) is some(id) {
+    invariant every each in @window.oldest..@window.oldest + slot_count {
+      if has(candidates, each) { has(@mispredicted, each) }
+    }
+
     candidates &= ~only(id)
     if not @is_certain(id) { continue }
     entry = @window.entries[slot_of(id)]
+    spec earlier = @core()
+    proof earlier.look_at(id)
     @mispredicted &= ~only(id)
+    proof moved_on(earlier, @core(), id)
     @refetch_after(id, if entry.outcome.value != 0 { entry.instruction.k } else { entry.index + 1 })
     return
   }
@@ -221,39 +343,110 @@ inline fn Machine.resolve_branches(edit self) {
 
 // Stops these instructions, and forgets what came of running them.
 fn Machine.cancel(edit self, slots: Slots) {
+  proved require @guesses.is_self_contained(slots)
+  claim @window == old @window and @unplaced == old @unplaced
+  claim every id in @window.oldest..@window.oldest + slot_count {
+    was = (old self).core().work(id)
+    @core().work(id)
+      == if has(slots, id) {
+        Work { ..was.without_result(), is_usable: was.is_usable }
+      } else {
+        was
+      }
+  }
+
+  spec earlier = @core()
   @timers.cancel(slots)
   @guesses.forget(slots)
   @mispredicted &= ~slots
   @slow_loads &= ~slots
+  prove every id in @window.oldest..@window.oldest + slot_count {
+    was = earlier.work(id)
+    @core().work(id)
+      == if has(slots, id) {
+        Work { ..was.without_result(), is_usable: was.is_usable }
+      } else {
+        was
+      }
+  } by {
+    unfold @core().work(id)
+    unfold earlier.work(id)
+    prove has(slots, id) == has(slots, place(id))
+    prove has(@timers.running, id) == has(@timers.running, place(id))
+    prove has(earlier.running, id) == has(earlier.running, place(id))
+  }
 }
 
 // Discards all the work that's younger than `id`, and sends fetch to the instruction at `index`.
 fn Machine.refetch_after(edit self, id: Id, index: Int) {
+  proved require @core().is_sound(), @window.oldest <= id < @window.next
+  claim @core().is_sound()
+  claim @window.oldest == old @window.oldest and @window.next == id + 1
+  claim every kept in @window.oldest..@window.next {
+    @core().work(kept) == (old self).core().work(kept)
+  }
+
+  spec earlier = @core()
   discarded = @window.younger_than(id)
+  proof earlier.younger_are_self_contained(id, discarded)
   @cancel(discarded)
+  spec canceled = @core()
   @unplaced &= ~discarded
   @window.discard_after(id)
   @fetch_index = index
   @fetch_resumes_at = @now + @design.refetch_cycles
+  prove every each in @window.oldest..@window.oldest + slot_count {
+    if each <= id {
+      @core().work(each) == earlier.work(each)
+    } else {
+      @core().work(each).is_vacant()
+    }
+  } by {
+    earlier.look_at(each)
+    unfold @core().work(each)
+    unfold canceled.work(each)
+  }
+
+  proof younger_discarded(earlier, @core(), id)
 }
 
 inline fn Machine.commit(edit self) {
-  claim @window.next == old @window.next
+  proved require @core().is_sound()
+  claim @core().is_sound()
 
-  for _ in 0..min(@design.width, @window.size()) {
+  for done in 0..min(@design.width, @window.size()) {
+    invariant @core().is_sound()
+      and @window.oldest == old @window.oldest + done
+      and @window.next == old @window.next
+
     id = @window.oldest
     if includes(@window.waiting | @timers.running, id) or @has_ended() { return }
-    depends_on = @guesses.masks[slot_of(id)]
-    if depends_on != 0 { return }
-
-    entry = @window.entries[slot_of(id)]
-    @state.commit(entry.index, entry.instruction, entry.outcome, depends_on)
-    if entry.outcome.fault is none { @learn_from(id) }
-    @unplaced &= ~only(id)
-    @slow_loads &= ~only(id)
-    @window.remove_oldest()
-    @is_active = true
+    if not @is_certain(id) { return }
+    @commit_oldest()
   }
+}
+
+inline fn Machine.commit_oldest(edit self) {
+  proved require @core().is_sound(), @window.oldest < @window.next
+
+  // No result becomes permanent, and no fault is delivered, while it depends on a guess.
+  proved require not has(@window.waiting | @timers.running, @window.oldest),
+    @guesses.masks[place(@window.oldest)] == 0
+  claim @core().is_sound()
+    and @window.oldest == old @window.oldest + 1
+    and @window.next == old @window.next
+
+  spec earlier = @core()
+  id = @window.oldest
+  entry = @window.entries[slot_of(id)]
+  @state.commit(entry.index, entry.instruction, entry.outcome, @guesses.masks[slot_of(id)])
+  if entry.outcome.fault is none { @learn_from(id) }
+  @mispredicted &= ~only(id)
+  @unplaced &= ~only(id)
+  @slow_loads &= ~only(id)
+  @window.remove_oldest()
+  @is_active = true
+  proof oldest_committed(earlier, @core())
 }
 
 // The predictors only learn from committed instructions, so a wrong guess can't teach them.

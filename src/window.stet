@@ -23,9 +23,11 @@ pub inline fn only(id: Id) -> Slots { u64(1) << slot_of(id) }
 
 pub spec fn place(id: Int) -> Int { id & 63 }
 
-pub spec fn has(slots: Slots, id: Int) -> Bool {
+pub spec fn has(slots: Slots, id: Int) -> Bool { has_slot(slots, place(id)) }
+
+spec fn has_slot(slots: Slots, slot: Int) -> Bool {
   opaque
-  (slots >> place(id)) & 1 == 1
+  0 <= slot < slot_count and (slots >> slot) & 1 == 1
 }
 
 pub inline fn includes(slots: Slots, id: Id) -> Bool {
@@ -223,7 +225,10 @@ pub inline fn Window.start(edit self, id: Id) {
 
 // Lets other instructions use this one's value.
 pub inline fn Window.publish(edit self, id: Id) {
-  require @oldest <= id < @next and not includes(@waiting, id)
+  proved require @oldest <= id < @next and not has(@waiting, id)
+  claim every slot in 0..slot_count {
+    has(@usable, slot) == (has(old @usable, slot) or slot == place(id))
+  }
 
   @usable |= only(id)
   @wake(@entries[slot_of(id)].consumers)
@@ -231,9 +236,13 @@ pub inline fn Window.publish(edit self, id: Id) {
 
 // Takes back a value that was wrong, and makes the instructions that used it wait again.
 pub fn Window.withdraw(edit self, id: Id, users: Slots) {
-  require users & ~@younger_than(id) == 0 and @oldest <= id
+  proved require @oldest <= id < @next
+  proved require every user in @next..@oldest + slot_count { not has(users, user) }
+  claim every slot in 0..slot_count {
+    has(@usable, slot) == (has(old @usable, slot) and slot != place(id) and not has(users, slot))
+      and has(@waiting, slot) == (has(old @waiting, slot) or has(users, slot))
+  }
 
-  prove every slot in 0..slot_count { not has(users & ~@younger_than(id), slot) }
   @usable &= ~(only(id) | users)
   @waiting |= users
   @ready = 0
@@ -258,7 +267,7 @@ inline fn Window.wake(edit self, candidates: Slots) {
 }
 
 pub inline fn Window.remove_oldest(edit self) {
-  require @oldest < @next and not includes(@waiting, @oldest)
+  proved require @oldest < @next and not has(@waiting, @oldest)
 
   prove not has(@ready, @oldest)
   @usable &= ~only(@oldest)
@@ -268,7 +277,7 @@ pub inline fn Window.remove_oldest(edit self) {
 }
 
 pub fn Window.discard_after(edit self, id: Id) {
-  require @oldest <= id < @next
+  proved require @oldest <= id < @next
 
   discarded = @younger_than(id)
   @waiting &= ~discarded

@@ -1,34 +1,29 @@
 // What the bit operations mean for a set of slots. No other proof has to look at its bits.
 part of window
 
-proof fn union(a: Slots, b: Slots, id: Int) {
-  about has(a | b, id)
-  claim has(a | b, id) == (has(a, id) or has(b, id))
+proof fn union(a: Slots, b: Slots, at: Int) {
+  about has_slot(a | b, at)
+  claim has_slot(a | b, at) == (has_slot(a, at) or has_slot(b, at))
 }
 
-proof fn intersection(a: Slots, b: Slots, id: Int) {
-  about has(a & b, id)
-  claim has(a & b, id) == (has(a, id) and has(b, id))
+proof fn intersection(a: Slots, b: Slots, at: Int) {
+  about has_slot(a & b, at)
+  claim has_slot(a & b, at) == (has_slot(a, at) and has_slot(b, at))
 }
 
-proof fn complement(slots: Slots, id: Int) {
-  about has(~slots, id)
-  claim has(~slots, id) == not has(slots, id)
+proof fn complement(slots: Slots, at: Int) {
+  about has_slot(~slots, at)
+  claim has_slot(~slots, at) == (0 <= at < slot_count and not has_slot(slots, at))
 }
 
-proof fn singleton(member: Id, id: Int) {
-  about has(only(member), id)
-  claim has(only(member), id) == (place(member) == place(id))
+proof fn singleton(member: Id, at: Int) {
+  about has_slot(only(member), at)
+  claim has_slot(only(member), at) == (place(member) == at)
 }
 
-proof fn empty(slots: Slots, id: Int) {
-  about has(slots, id)
-  claim if slots == 0 { not has(slots, id) }
-}
-
-proof fn same_slot(slots: Slots, a: Int, b: Int) {
-  about has(slots, a), has(slots, b)
-  claim if place(a) == place(b) { has(slots, a) == has(slots, b) }
+proof fn empty(slots: Slots, at: Int) {
+  about has_slot(slots, at)
+  claim if slots == 0 { not has_slot(slots, at) }
 }
 
 proof fn rotated(slots: Slots, start: Slot, offset: Slot) {
@@ -67,14 +62,14 @@ proof fn Window.rotated_ends(self, slots: Slots) {
   }
 }
 
-proof fn maybe_singleton(is_member: Bool, slot: Slot, id: Int) {
-  about has(u64(Int(is_member)) << slot, id)
-  claim has(u64(Int(is_member)) << slot, id) == (is_member and place(id) == slot)
+proof fn maybe_singleton(is_member: Bool, slot: Slot, at: Int) {
+  about has_slot(u64(Int(is_member)) << slot, at)
+  claim has_slot(u64(Int(is_member)) << slot, at) == (is_member and at == slot)
 }
 
-proof fn without_lowest(slots: Slots, id: Int) {
+proof fn without_lowest(slots: Slots, at: Int) {
   require slots != 0
 
-  about has(slots & (slots - 1), id)
-  claim has(slots & (slots - 1), id) == (has(slots, id) and place(id) != slots.trailing_zeros())
+  about has_slot(slots & (slots - 1), at)
+  claim has_slot(slots & (slots - 1), at) == (has_slot(slots, at) and at != slots.trailing_zeros())
 }

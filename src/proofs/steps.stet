@@ -1,0 +1,397 @@
+// Each kind of step keeps the machine sound. A lemma takes the machine before and after the step.
+part of machine
+
+spec fn Core.differs_only_at(self, earlier: Core, id: Int) -> Bool {
+  @window.oldest == earlier.window.oldest
+    and agree(@window.waiting, earlier.window.waiting, id)
+    and agree(@window.usable, earlier.window.usable, id)
+    and agree(@running, earlier.running, id)
+    and agree(@mispredicted, earlier.mispredicted, id)
+    and agree(@unplaced, earlier.unplaced, id)
+    and every slot in 0..slot_count { slot == place(id) or @stores_the_same(earlier, slot) }
+}
+
+spec fn Core.stores_the_same(self, earlier: Core, slot: window.Slot) -> Bool {
+  Entry { ..@window.entries[slot], consumers: 0 }
+      == Entry { ..earlier.window.entries[slot], consumers: 0 }
+    and @guesses.masks[slot] == earlier.guesses.masks[slot]
+    and @guesses.own[slot] == earlier.guesses.own[slot]
+    and @feeders[slot] == earlier.feeders[slot]
+    and @replies[slot] == earlier.replies[slot]
+}
+
+spec fn agree(a: Slots, b: Slots, apart_from: Int) -> Bool {
+  every slot in 0..slot_count { slot == place(apart_from) or has(a, slot) == has(b, slot) }
+}
+
+proof fn others_are_alike(earlier: Core, later: Core, id: Int) {
+  spec oldest = earlier.window.oldest
+
+  require later.differs_only_at(earlier, id), oldest <= id < oldest + slot_count
+
+  claim every other in oldest..oldest + slot_count {
+    other == id or later.work(other) == earlier.work(other)
+  } by {
+    earlier.is_by_slot(other)
+    later.is_by_slot(other)
+    prove place(other) != place(id)
+    unfold earlier.work(place(other))
+    unfold later.work(place(other))
+  }
+}
+
+proof fn Core.is_by_slot(self, id: Int) {
+  claim @work(id) == @work(place(id))
+
+  unfold @work(id)
+  unfold @work(place(id))
+}
+
+// One instruction changes, and takes back nothing that others may have used.
+proof fn one_changed(earlier: Core, later: Core, id: Int) {
+  spec was = earlier.work(id)
+  spec now = later.work(id)
+  spec oldest = earlier.window.oldest
+
+  require earlier.is_sound(), later.window.oldest == oldest
+  require oldest <= id <= earlier.window.next, later.window.next == max(earlier.window.next, id + 1)
+  require every other in oldest..oldest + slot_count {
+    other == id or later.work(other) == earlier.work(other)
+  }
+
+  require later.has_exact_mask(id)
+  require if was.is_usable { now.is_usable and now.mask == was.mask }
+
+  claim later.is_sound()
+
+  unfold earlier.is_sound()
+  unfold later.is_sound()
+}
+
+spec fn Core.is_step_of(self, earlier: Core, id: Int) -> Bool {
+  earlier.window.oldest <= id < earlier.window.next
+    and @window.next == earlier.window.next
+    and @differs_only_at(earlier, id)
+}
+
+proof fn fetched_one(earlier: Core, later: Core) {
+  spec id = earlier.window.next
+  spec now = later.work(id)
+
+  require earlier.is_sound(), later.window.next == id + 1, later.differs_only_at(earlier, id)
+  require now.is_waiting, now == now.without_result(), now.a_producer < id, now.b_producer < id
+
+  claim later.is_sound()
+
+  earlier.look_at(id)
+  others_are_alike(earlier, later, id)
+  one_changed(earlier, later, id)
+}
+
+// Only its outcome, its mask and its guess have changed.
+spec fn Core.has_executed(self, earlier: Core, id: Int) -> Bool {
+  Work { outcome, reply, feeder, own_guess, mask, .. } = @work(id)
+  @is_step_of(earlier, id)
+    and @work(id) == Work { ..earlier.work(id), outcome, reply, feeder, own_guess, mask }
+    and feeder < id
+    and earlier.has_value(feeder)
+    and mask == own_guess | earlier.mask_of(feeder)
+}
+
+spec fn Core.launched(self, id: Int) -> Work {
+  work = @work(id)
+  mask = work.mask | @mask_of(work.a_producer) | @mask_of(work.b_producer)
+  Work { ..work, is_waiting: false, is_running: true, mask }
+}
+
+proof fn started(earlier: Core, executed: Core, later: Core, id: Int) {
+  require earlier.is_sound(), executed.has_executed(earlier, id)
+  require has(earlier.window.ready, id)
+  require later.is_step_of(executed, id), later.work(id) == executed.launched(id)
+  claim later.is_sound()
+
+  spec was = earlier.work(id)
+  prove was.is_waiting
+      and earlier.has_value(was.a_producer)
+      and earlier.has_value(was.b_producer) by {
+    unfold earlier.work(id)
+    unfold earlier.work(was.a_producer)
+    unfold earlier.work(was.b_producer)
+  }
+
+  earlier.look_at(id)
+  others_are_alike(earlier, executed, id)
+  others_are_alike(executed, later, id)
+  one_changed(earlier, later, id)
+}
+
+// A timer goes off or is set again, a value is published, or a branch is checked.
+proof fn moved_on(earlier: Core, later: Core, id: Int) {
+  spec was = earlier.work(id)
+  spec now = later.work(id)
+
+  require earlier.is_sound(), later.is_step_of(earlier, id), not was.is_waiting
+  require now == Work {
+    ..was,
+    is_running: now.is_running,
+    is_usable: was.is_usable or now.is_usable,
+    is_mispredicted: now.is_mispredicted,
+  }
+
+  claim later.is_sound()
+
+  earlier.look_at(id)
+  others_are_alike(earlier, later, id)
+  one_changed(earlier, later, id)
+}
+
+proof fn placed(earlier: Core, later: Core, id: Int) {
+  spec was = earlier.work(id)
+  spec now = later.work(id)
+
+  require earlier.is_sound(), later.is_step_of(earlier, id)
+  require now == Work {
+    ..was,
+    is_unplaced: false,
+    outcome: Outcome { ..was.outcome, address: now.outcome.address },
+  }
+
+  claim later.is_sound()
+
+  earlier.look_at(id)
+  others_are_alike(earlier, later, id)
+  one_changed(earlier, later, id)
+}
+
+// A guess is only in the masks of later instructions, which have all the guesses that it rests on.
+proof fn Core.guess_flows_forward(self, load: Int, id: Int) {
+  require @is_sound(), @window.oldest <= load < @window.next, id < @window.next
+  decreases max(id - @window.oldest + 1, 0)
+  claim if @mask_of(id) & @work(load).own_guess != 0 {
+    load <= id and @mask_of(load) & ~@mask_of(id) == 0
+  }
+
+  if id >= @window.oldest and id != load {
+    unfold @is_sound()
+    work = @work(id)
+    prove @has_exact_mask(id)
+    prove work.own_guess & @work(load).own_guess == 0 by {
+      unfold @work(id)
+      unfold @work(load)
+    }
+
+    if not work.is_waiting {
+      @guess_flows_forward(load, work.a_producer)
+      @guess_flows_forward(load, work.b_producer)
+      @guess_flows_forward(load, work.feeder)
+      union_flows(
+        work.own_guess,
+        @mask_of(work.feeder),
+        @mask_of(work.a_producer),
+        @mask_of(work.b_producer),
+        @work(load).own_guess,
+        @mask_of(load),
+      )
+    }
+  }
+}
+
+proof fn union_flows(own: Mask, a: Mask, b: Mask, c: Mask, bit: Mask, some_of: Mask) {
+  spec all = own | a | b | c
+  claim (all & bit != 0) == (own & bit != 0 or a & bit != 0 or b & bit != 0 or c & bit != 0)
+  claim if some_of & ~a == 0 or some_of & ~b == 0 or some_of & ~c == 0 { some_of & ~all == 0 }
+}
+
+// A guess's bit leaves every mask.
+proof fn guess_ended(earlier: Core, later: Core, load: Int) {
+  spec bit = earlier.work(load).own_guess
+
+  require earlier.is_sound(), earlier.has_started(load)
+  require later.window == earlier.window
+  require every id in earlier.window.oldest..earlier.window.oldest + slot_count {
+    was = earlier.work(id)
+    later.work(id) == Work { ..was, mask: was.mask & ~bit, own_guess: was.own_guess & ~bit }
+  }
+
+  claim later.is_sound()
+
+  unfold earlier.is_sound()
+  unfold later.is_sound()
+  prove every id in later.window.oldest..later.window.next { later.has_exact_mask(id) } by {
+    work = earlier.work(id)
+    prove earlier.has_exact_mask(id)
+    union_clears(
+      work.own_guess,
+      earlier.mask_of(work.feeder),
+      earlier.mask_of(work.a_producer),
+      earlier.mask_of(work.b_producer),
+      bit,
+    )
+  }
+}
+
+proof fn union_clears(own: Mask, a: Mask, b: Mask, c: Mask, bit: Mask) {
+  claim (own | a | b | c) & ~bit == (own & ~bit) | (a & ~bit) | (b & ~bit) | (c & ~bit)
+  claim if own & bit == 0 { own & ~bit == own }
+}
+
+// A wrong guess is taken back, and its users wait again.
+proof fn users_restarted(earlier: Core, later: Core, load: Int) {
+  require earlier.is_sound(), earlier.has_started(load), earlier.work(load).own_guess != 0
+  require later.window.oldest == earlier.window.oldest, later.window.next == earlier.window.next
+  require every id in earlier.window.oldest..earlier.window.oldest + slot_count {
+    later.work(id) == earlier.repaired(id, load)
+  }
+
+  claim later.is_sound()
+
+  unfold earlier.is_sound()
+  unfold later.is_sound()
+  prove every id in later.window.oldest..later.window.next { later.has_exact_mask(id) } by {
+    work = earlier.work(id)
+    prove earlier.has_exact_mask(id)
+    if not work.is_waiting and not earlier.has_used(id, load) {
+      earlier.sources_are_spared(id, load)
+    }
+  }
+}
+
+proof fn Core.sources_are_spared(self, id: Int, load: Int) {
+  spec work = @work(id)
+
+  require @is_sound(), @has_started(id), @has_started(load), not @has_used(id, load)
+  require @work(load).own_guess != 0
+
+  claim @is_spared(work.feeder, load),
+    @is_spared(work.a_producer, load),
+    @is_spared(work.b_producer, load)
+
+  unfold @is_sound()
+  prove @has_exact_mask(id)
+  prove @mask_of(load) & @work(load).own_guess != 0 by { unfold @work(load) }
+  @guess_flows_forward(load, work.feeder)
+  @guess_flows_forward(load, work.a_producer)
+  @guess_flows_forward(load, work.b_producer)
+  union_flows(
+    work.own_guess,
+    @mask_of(work.feeder),
+    @mask_of(work.a_producer),
+    @mask_of(work.b_producer),
+    @work(load).own_guess,
+    0,
+  )
+}
+
+spec fn Core.is_spared(self, id: Int, load: Int) -> Bool {
+  id < @window.oldest or (id != load and not @has_used(id, load))
+}
+
+// All the work after `last` is discarded.
+proof fn younger_discarded(earlier: Core, later: Core, last: Int) {
+  require earlier.is_sound(), earlier.window.oldest <= last < earlier.window.next
+  require later.window.oldest == earlier.window.oldest, later.window.next == last + 1
+  require every id in earlier.window.oldest..earlier.window.oldest + slot_count {
+    if id <= last { later.work(id) == earlier.work(id) } else { later.work(id).is_vacant() }
+  }
+
+  claim later.is_sound()
+
+  unfold earlier.is_sound()
+  unfold later.is_sound()
+}
+
+// The oldest instruction is committed.
+proof fn oldest_committed(earlier: Core, later: Core) {
+  spec oldest = earlier.window.oldest
+
+  require earlier.is_sound(), earlier.has_started(oldest), earlier.work(oldest).mask == 0
+  require later.window.oldest == oldest + 1, later.window.next == earlier.window.next
+  require every id in oldest + 1..oldest + slot_count { later.work(id) == earlier.work(id) }
+  require later.work(oldest + slot_count).is_vacant()
+
+  claim later.is_sound()
+
+  unfold earlier.is_sound()
+  unfold later.is_sound()
+}
+
+spec fn Core.id_in(self, slot: Int) -> Int { @window.oldest + place(slot - @window.oldest) }
+
+// What `is_sound` says of any one slot.
+proof fn Core.look_at(self, id: Int) {
+  require @is_sound(), @window.oldest <= id < @window.oldest + slot_count
+  claim if id < @window.next { @has_exact_mask(id) } else { @work(id).is_vacant() }
+
+  unfold @is_sound()
+}
+
+proof fn Core.guess_is_followed(self, load: window.Slot, user: window.Slot) {
+  spec masks = @guesses.masks
+
+  require @is_sound(), masks[user] & @guesses.own[load] != 0
+
+  claim @id_in(load) <= @id_in(user) < @window.next and masks[load] & ~masks[user] == 0
+
+  @look_at(@id_in(load))
+  @look_at(@id_in(user))
+  prove @work(@id_in(load)).own_guess == @guesses.own[load]
+      and @work(@id_in(load)).mask == masks[load] by {
+    unfold @work(@id_in(load))
+  }
+
+  prove @work(@id_in(user)).mask == masks[user] by { unfold @work(@id_in(user)) }
+  @guess_flows_forward(@id_in(load), @id_in(user))
+}
+
+// Dropping the guesses of all later work, or of a guess's users, disturbs nothing else.
+proof fn Core.younger_are_self_contained(self, last: Int, slots: Slots) {
+  require @is_sound()
+  require every id in @window.oldest..@window.oldest + slot_count {
+    has(slots, id) == (last < id < @window.next)
+  }
+
+  claim @guesses.is_self_contained(slots)
+
+  prove every load in 0..slot_count {
+    every user in 0..slot_count {
+      if has(slots, load) and @guesses.masks[user] & @guesses.own[load] != 0 { has(slots, user) }
+    }
+  } by {
+    @guess_is_followed(load, user)
+    prove has(slots, @id_in(load))
+    prove has(slots, @id_in(user))
+  }
+}
+
+proof fn Core.users_are_self_contained(self, guess: Int, users: Slots) {
+  spec bit = @guesses.own[place(guess)]
+
+  require @is_sound(), @has_started(guess)
+  require every slot in 0..slot_count {
+    has(users, slot) == (slot != place(guess) and @guesses.masks[slot] & bit != 0)
+  }
+
+  claim @guesses.is_self_contained(users)
+  claim every id in @window.oldest..@window.oldest + slot_count {
+    has(users, id) == @has_used(id, guess) and (not has(users, id) or guess < id < @window.next)
+  }
+
+  prove every load in 0..slot_count {
+    every user in 0..slot_count {
+      if has(users, load) and @guesses.masks[user] & @guesses.own[load] != 0 { has(users, user) }
+    }
+  } by {
+    @guess_is_followed(load, user)
+    @guess_is_followed(place(guess), load)
+    union_flows(@guesses.masks[user], @guesses.masks[load], 0, 0, bit, 0)
+  }
+
+  prove every id in @window.oldest..@window.oldest + slot_count {
+    has(users, id) == @has_used(id, guess) and (not has(users, id) or guess < id < @window.next)
+  } by {
+    unfold @work(id)
+    unfold @work(guess)
+    prove has(users, id) == has(users, place(id))
+    if has(users, id) { @guess_is_followed(place(guess), place(id)) }
+  }
+}

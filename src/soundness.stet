@@ -1,0 +1,123 @@
+// What's true of the machine between its steps. Each step requires this, and proves it again.
+part of machine
+
+// The parts of the machine that can affect what a program does.
+spec data Core {
+  window: Window,
+  guesses: Guesses,
+  running: Slots,
+  mispredicted: Slots,
+  unplaced: Slots,
+  feeders: [ProofOnly<Id>; slot_count],
+  replies: [Reply; slot_count],
+}
+
+spec fn Machine.core(self) -> Core {
+  Core {
+    window: @window,
+    guesses: @guesses,
+    running: @timers.running,
+    mispredicted: @mispredicted,
+    unplaced: @unplaced,
+    feeders: @feeders,
+    replies: @replies,
+  }
+}
+
+// One instruction in flight, gathered from the machine's sets and arrays.
+spec data Work {
+  instruction: Instruction,
+  a_producer: Int,
+  b_producer: Int,
+  feeder: Int,
+  outcome: Outcome,
+  reply: u32,  // For a guessed load, what memory will answer.
+  is_waiting: Bool,
+  is_running: Bool,
+  is_usable: Bool,
+  is_mispredicted: Bool,
+  is_unplaced: Bool,
+  own_guess: Mask,
+  mask: Mask,
+}
+
+spec fn Core.work(self, id: Int) -> Work {
+  opaque
+  entry = @window.entry(id)
+  Work {
+    instruction: entry.instruction,
+    a_producer: entry.a_producer,
+    b_producer: entry.b_producer,
+    feeder: @feeders[place(id)],
+    outcome: entry.outcome,
+    reply: @replies[place(id)].value,
+    is_waiting: has(@window.waiting, id),
+    is_running: has(@running, id),
+    is_usable: has(@window.usable, id),
+    is_mispredicted: has(@mispredicted, id),
+    is_unplaced: has(@unplaced, id),
+    own_guess: @guesses.own[place(id)],
+    mask: @guesses.masks[place(id)],
+  }
+}
+
+// It has no value to use, none on its way, no guess of its own and no say in where fetch goes.
+spec fn Work.without_result(self) -> Work {
+  Work {
+    ..self,
+    is_running: false,
+    is_usable: false,
+    is_mispredicted: false,
+    own_guess: 0,
+    mask: 0,
+  }
+}
+
+spec fn Work.is_vacant(self) -> Bool {
+  self == @without_result() and not @is_waiting and not @is_unplaced
+}
+
+spec fn Core.has_started(self, id: Int) -> Bool {
+  @window.oldest <= id < @window.next and not @work(id).is_waiting
+}
+
+spec fn Core.has_value(self, id: Int) -> Bool { id < @window.oldest or @work(id).is_usable }
+
+spec fn Core.mask_of(self, id: Int) -> Mask {
+  if id < @window.oldest { 0 } else { @work(id).mask }
+}
+
+spec fn Core.is_sound(self) -> Bool {
+  opaque
+  (every id in @window.oldest..@window.next { @has_exact_mask(id) })
+    and every id in @window.next..@window.oldest + slot_count { @work(id).is_vacant() }
+}
+
+// A result's mask is its own guess, and the guesses of its operands and of the store that fed it.
+// None of those values has been taken back.
+spec fn Core.has_exact_mask(self, id: Int) -> Bool {
+  work = @work(id)
+  if work.a_producer >= id or work.b_producer >= id { return false }
+  if work.is_waiting { return work == work.without_result() }
+  work.feeder < id
+    and @has_value(work.feeder)
+    and @has_value(work.a_producer)
+    and @has_value(work.b_producer)
+    and work.mask
+      == work.own_guess
+        | @mask_of(work.feeder)
+        | @mask_of(work.a_producer)
+        | @mask_of(work.b_producer)
+}
+
+spec fn Core.has_used(self, id: Int, load: Int) -> Bool {
+  id != load and @work(id).mask & @work(load).own_guess != 0
+}
+
+// What an instruction should be like once a load's wrong guess has been repaired.
+spec fn Core.repaired(self, id: Int, load: Int) -> Work {
+  work = @work(id)
+  if @has_used(id, load) { return Work { ..work.without_result(), is_waiting: true } }
+  if id != load { return work }
+  Work { ..work, outcome: Outcome { value: work.reply }, is_usable: false, is_running: true }
+}
