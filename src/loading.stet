@@ -54,6 +54,7 @@ inline fn Machine.store_feeding(self, load: Id, access: Access) -> Id? {
 inline fn Machine.execute_load(edit self, id: Id, access: Access) -> Delay? {
   proved require @window.oldest <= id < @window.next,
     @core().work(id) == @core().work(id).without_result()
+  proved require @core().work(id).instruction.op.form == :load
   claim if result is none {
     @core() == (old self).core()
   } else {

@@ -5,7 +5,7 @@ part guessing, loading, soundness, proofs/steps
 import ./cache { Cache }
 import ./design { Delay, Design, hit_cycles }
 import ./guesses { Guesses, Mask }
-import ./instruction { Instruction, Op, Register }
+import ./instruction { Instruction, Op, Register, register_count }
 import ./operations { Access, calculate, is_taken }
 import ./predictor { History }
 import ./program { Program }
@@ -70,6 +70,7 @@ const after_halt = Int.max_value()
 // Runs the program until it ends, or has committed `limit` instructions.
 pub fn run(program: Program, design: Design, policy: Policy, limit: Int?) -> Run {
   claim never uses Guesses.begin except [Machine.execute_load]
+  claim never uses State.commit except [Machine.commit_oldest]
 
   var machine = Machine {
     code: program.code,
@@ -87,7 +88,7 @@ pub fn run(program: Program, design: Design, policy: Policy, limit: Int?) -> Run
 
   prove machine.core().is_sound() by { unfold machine.core().is_sound() }
   while not machine.has_ended() {
-    invariant machine.core().is_sound()
+    invariant machine.state.ending is not none or machine.core().is_sound()
 
     machine.run_cycle()
   }
@@ -101,7 +102,7 @@ inline fn Machine.has_ended(self) -> Bool {
 
 fn Machine.run_cycle(edit self) {
   proved require @core().is_sound()
-  claim @core().is_sound()
+  claim @state.ending is not none or @core().is_sound()
 
   @is_active = false
   while @window.oldest_of(@timers.due(@now)) is some(id) {
@@ -248,6 +249,8 @@ inline fn Machine.is_certain(self, id: Id) -> Bool {
 }
 
 inline fn Machine.operand(self, producer: Id, register: Register) -> u32 {
+  claim result == @core().value_from(producer, register)
+
   if producer < @window.oldest { return @state.registers[register] }
   @window.entries[slot_of(producer)].outcome.value
 }
@@ -405,6 +408,8 @@ fn Machine.refetch_after(edit self, id: Id, index: Int) {
     earlier.look_at(each)
     unfold @core().work(each)
     unfold canceled.work(each)
+    prove has(@unplaced, each) == (has(earlier.unplaced, each) and not has(discarded, each))
+    cases each <= id, each < earlier.window.next
   }
 
   proof younger_discarded(earlier, @core(), id)
@@ -412,12 +417,11 @@ fn Machine.refetch_after(edit self, id: Id, index: Int) {
 
 inline fn Machine.commit(edit self) {
   proved require @core().is_sound()
-  claim @core().is_sound()
+  claim @state.ending is not none or @core().is_sound()
 
   for done in 0..min(@design.width, @window.size()) {
-    invariant @core().is_sound()
-      and @window.oldest == old @window.oldest + done
-      and @window.next == old @window.next
+    invariant @state.ending is not none or @core().is_sound()
+    invariant @window.oldest == old @window.oldest + done and @window.next == old @window.next
 
     id = @window.oldest
     if includes(@window.waiting | @timers.running, id) or @has_ended() { return }
@@ -427,30 +431,47 @@ inline fn Machine.commit(edit self) {
 }
 
 inline fn Machine.commit_oldest(edit self) {
-  proved require @core().is_sound(), @window.oldest < @window.next
+  spec earlier = (old self).core()
+  spec oldest = earlier.work(earlier.window.oldest)
 
   // No result becomes permanent, and no fault is delivered, while it depends on a guess.
-  proved require not has(@window.waiting | @timers.running, @window.oldest),
-    @guesses.masks[place(@window.oldest)] == 0
-  claim @core().is_sound()
-    and @window.oldest == old @window.oldest + 1
-    and @window.next == old @window.next
+  proved require earlier.is_sound(), earlier.has_started(@window.oldest)
+  proved require not oldest.is_running and oldest.mask == 0
+  claim before State.commit(_, _, instruction, outcome) {
+    instruction == oldest.instruction and outcome == oldest.outcome
+  }
 
-  spec earlier = @core()
+  claim @state.ending is not none or @core().is_sound()
+  claim @window.oldest == old @window.oldest + 1 and @window.next == old @window.next
+
   id = @window.oldest
   entry = @window.entries[slot_of(id)]
-  @state.commit(entry.index, entry.instruction, entry.outcome, @guesses.masks[slot_of(id)])
+  proof {
+    earlier.look_at(id)
+    unfold earlier.work(id)
+  }
+
+  @state.commit(entry.index, entry.instruction, entry.outcome)
   if entry.outcome.fault is none { @learn_from(id) }
   @mispredicted &= ~only(id)
   @unplaced &= ~only(id)
   @slow_loads &= ~only(id)
   @window.remove_oldest()
   @is_active = true
-  proof oldest_committed(earlier, @core())
+  prove every kept in id + 1..id + slot_count { @core().work(kept) == earlier.work(kept) } by {
+    unfold @core().work(kept)
+    unfold earlier.work(kept)
+    prove place(kept) != place(id)
+  }
+
+  prove @core().work(id + slot_count).is_vacant() by { unfold @core().work(id + slot_count) }
+  proof if entry.outcome.fault is none { oldest_committed(earlier, @core()) }
 }
 
 // The predictors only learn from committed instructions, so a wrong guess can't teach them.
 inline fn Machine.learn_from(edit self, id: Id) {
+  claim @core() == (old self).core()
+
   Entry { index, instruction, outcome, .. } = @window.entries[slot_of(id)]
   match instruction.op.form {
     :load => {

@@ -1,5 +1,6 @@
 // What the instructions compute, apart from when they compute it.
 import ./instruction { Op }
+import ./meaning
 
 pub table Fault    | message: Str {
   division_by_zero | "division by zero"
@@ -9,6 +10,8 @@ pub table Fault    | message: Str {
 
 // Returns none for a division by zero.
 pub inline fn calculate(op: Op, left: u32, right: u32) -> u32? {
+  claim result == meaning.arithmetic(op, left, right)
+
   match op {
     :add => left +% right
     :subtract => left -% right
@@ -25,6 +28,8 @@ pub inline fn calculate(op: Op, left: u32, right: u32) -> u32? {
 }
 
 pub inline fn is_taken(op: Op, left: u32, right: u32) -> Bool {
+  claim result == meaning.holds(op, left, right)
+
   match op {
     :if_equal => left == right
     :if_unequal => left != right

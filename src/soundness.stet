@@ -1,8 +1,11 @@
 // What's true of the machine between its steps. Each step requires this, and proves it again.
 part of machine
 
+import ./meaning
+
 // The parts of the machine that can affect what a program does.
 spec data Core {
+  state: State,
   window: Window,
   guesses: Guesses,
   running: Slots,
@@ -14,6 +17,7 @@ spec data Core {
 
 spec fn Machine.core(self) -> Core {
   Core {
+    state: @state,
     window: @window,
     guesses: @guesses,
     running: @timers.running,
@@ -89,9 +93,11 @@ spec fn Core.mask_of(self, id: Int) -> Mask {
 
 spec fn Core.is_sound(self) -> Bool {
   opaque
-  (every id in @window.oldest..@window.next { @has_exact_mask(id) })
+  (every id in @window.oldest..@window.next { @is_sound_at(id) })
     and every id in @window.next..@window.oldest + slot_count { @work(id).is_vacant() }
 }
+
+spec fn Core.is_sound_at(self, id: Int) -> Bool { @has_exact_mask(id) and @has_current_outcome(id) }
 
 // A result's mask is its own guess, and the guesses of its operands and of the store that fed it.
 // None of those values has been taken back.
@@ -108,6 +114,28 @@ spec fn Core.has_exact_mask(self, id: Int) -> Bool {
         | @mask_of(work.feeder)
         | @mask_of(work.a_producer)
         | @mask_of(work.b_producer)
+}
+
+spec fn Core.value_from(self, producer: Int, register: Register) -> u32 {
+  if producer < @window.oldest { @state.registers[register] } else { @work(producer).outcome.value }
+}
+
+spec fn Core.a_of(self, id: Int) -> u32 {
+  @value_from(@work(id).a_producer, @work(id).instruction.a)
+}
+
+spec fn Core.b_of(self, id: Int) -> u32 {
+  @value_from(@work(id).b_producer, @work(id).instruction.b)
+}
+
+// An instruction that has started has the outcome of the values that its operands have now.
+spec fn Core.has_current_outcome(self, id: Int) -> Bool {
+  work = @work(id)
+  form = work.instruction.op.form
+  if work.is_unplaced and form != :store { return false }
+  if work.is_waiting or form == :load { return true }
+  work.own_guess == 0
+    and work.outcome == meaning.computed(work.instruction, @a_of(id), @b_of(id), @state.memory.size)
 }
 
 spec fn Core.has_used(self, id: Int, load: Int) -> Bool {

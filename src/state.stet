@@ -1,7 +1,7 @@
 // All that's permanent: what the program can see, and what it leaves behind. Other modules can read
 // it, but only `commit` changes it.
-import ./guesses { Mask }
 import ./instruction { Instruction, register_count }
+import ./meaning
 import ./operations { Access, Fault }
 import ./program { Program }
 
@@ -31,19 +31,31 @@ pub inline fn State.read(self, access: Access) -> u32 {
 }
 
 // Makes an outcome permanent, or delivers its fault.
-pub inline fn State.commit(
-  edit self,
-  index: Int,
-  instruction: Instruction,
-  outcome: Outcome,
-  depends_on: Mask,
-) {
-  // No result becomes permanent, and no fault is delivered, while it depends on a guess.
-  proved require depends_on == 0
+pub inline fn State.commit(edit self, index: Int, instruction: Instruction, outcome: Outcome) {
+  // Whatever was guessed, this is what the instruction comes to on the permanent registers.
+  proved require instruction.op.form == :load
+    or outcome == meaning.computed(
+      instruction,
+      @registers[instruction.a],
+      @registers[instruction.b],
+      @memory.size,
+    )
 
   // An instruction that faults changes nothing else.
   claim if outcome.fault is some(fault) {
     identical(self, State { ..old self, ending: :faulted(fault, index) })
+  }
+
+  claim @memory.size == old @memory.size
+  claim if outcome.fault is none {
+    every register in 0..register_count {
+      @registers[register]
+        == if register == instruction.d and register != 0 {
+          outcome.value
+        } else {
+          (old @registers)[register]
+        }
+    }
   }
 
   if outcome.fault is some(fault) {

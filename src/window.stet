@@ -268,6 +268,10 @@ inline fn Window.wake(edit self, candidates: Slots) {
 
 pub inline fn Window.remove_oldest(edit self) {
   proved require @oldest < @next and not has(@waiting, @oldest)
+  claim @oldest == old @oldest + 1
+  claim every kept in @oldest..@oldest + slot_count - 1 {
+    has(@usable, kept) == has(old @usable, kept)
+  }
 
   prove not has(@ready, @oldest)
   @usable &= ~only(@oldest)
@@ -278,6 +282,10 @@ pub inline fn Window.remove_oldest(edit self) {
 
 pub fn Window.discard_after(edit self, id: Id) {
   proved require @oldest <= id < @next
+  claim @next == id + 1
+  claim every kept in @oldest..@next {
+    has(@waiting, kept) == has(old @waiting, kept) and has(@usable, kept) == has(old @usable, kept)
+  }
 
   discarded = @younger_than(id)
   @waiting &= ~discarded

@@ -2,7 +2,8 @@
 part of machine
 
 spec fn Core.differs_only_at(self, earlier: Core, id: Int) -> Bool {
-  @window.oldest == earlier.window.oldest
+  @state == earlier.state
+    and @window.oldest == earlier.window.oldest
     and agree(@window.waiting, earlier.window.waiting, id)
     and agree(@window.usable, earlier.window.usable, id)
     and agree(@running, earlier.running, id)
@@ -53,14 +54,16 @@ proof fn one_changed(earlier: Core, later: Core, id: Int) {
   spec now = later.work(id)
   spec oldest = earlier.window.oldest
 
-  require earlier.is_sound(), later.window.oldest == oldest
+  require earlier.is_sound(), later.window.oldest == oldest, later.state == earlier.state
   require oldest <= id <= earlier.window.next, later.window.next == max(earlier.window.next, id + 1)
   require every other in oldest..oldest + slot_count {
     other == id or later.work(other) == earlier.work(other)
   }
 
-  require later.has_exact_mask(id)
-  require if was.is_usable { now.is_usable and now.mask == was.mask }
+  require later.is_sound_at(id)
+  require if was.is_usable {
+    now.is_usable and now.mask == was.mask and now.outcome == was.outcome
+  }
 
   claim later.is_sound()
 
@@ -80,6 +83,7 @@ proof fn fetched_one(earlier: Core, later: Core) {
 
   require earlier.is_sound(), later.window.next == id + 1, later.differs_only_at(earlier, id)
   require now.is_waiting, now == now.without_result(), now.a_producer < id, now.b_producer < id
+  require now.is_unplaced == (now.instruction.op.form == :store)
 
   claim later.is_sound()
 
@@ -90,12 +94,16 @@ proof fn fetched_one(earlier: Core, later: Core) {
 
 // Only its outcome, its mask and its guess have changed.
 spec fn Core.has_executed(self, earlier: Core, id: Int) -> Bool {
-  Work { outcome, reply, feeder, own_guess, mask, .. } = @work(id)
+  Work { instruction, outcome, reply, feeder, own_guess, mask, .. } = @work(id)
   @is_step_of(earlier, id)
     and @work(id) == Work { ..earlier.work(id), outcome, reply, feeder, own_guess, mask }
     and feeder < id
     and earlier.has_value(feeder)
     and mask == own_guess | earlier.mask_of(feeder)
+    and (instruction.op.form == :load
+      or (own_guess == 0
+        and outcome
+          == meaning.computed(instruction, earlier.a_of(id), earlier.b_of(id), @state.memory.size)))
 }
 
 spec fn Core.launched(self, id: Int) -> Work {
@@ -147,18 +155,21 @@ proof fn moved_on(earlier: Core, later: Core, id: Int) {
 
 proof fn placed(earlier: Core, later: Core, id: Int) {
   spec was = earlier.work(id)
-  spec now = later.work(id)
+  spec address = meaning.word(earlier.a_of(id) + was.instruction.k)
 
-  require earlier.is_sound(), later.is_step_of(earlier, id)
-  require now == Work {
-    ..was,
-    is_unplaced: false,
-    outcome: Outcome { ..was.outcome, address: now.outcome.address },
-  }
+  require earlier.is_sound(), later.is_step_of(earlier, id), was.is_unplaced
+  require later.work(id)
+    == Work { ..was, is_unplaced: false, outcome: Outcome { ..was.outcome, address } }
 
   claim later.is_sound()
 
   earlier.look_at(id)
+  unfold meaning.computed(
+    was.instruction,
+    earlier.a_of(id),
+    earlier.b_of(id),
+    earlier.state.memory.size,
+  )
   others_are_alike(earlier, later, id)
   one_changed(earlier, later, id)
 }
@@ -207,7 +218,7 @@ proof fn guess_ended(earlier: Core, later: Core, load: Int) {
   spec bit = earlier.work(load).own_guess
 
   require earlier.is_sound(), earlier.has_started(load)
-  require later.window == earlier.window
+  require later.window == earlier.window, later.state == earlier.state
   require every id in earlier.window.oldest..earlier.window.oldest + slot_count {
     was = earlier.work(id)
     later.work(id) == Work { ..was, mask: was.mask & ~bit, own_guess: was.own_guess & ~bit }
@@ -217,9 +228,9 @@ proof fn guess_ended(earlier: Core, later: Core, load: Int) {
 
   unfold earlier.is_sound()
   unfold later.is_sound()
-  prove every id in later.window.oldest..later.window.next { later.has_exact_mask(id) } by {
+  prove every id in later.window.oldest..later.window.next { later.is_sound_at(id) } by {
     work = earlier.work(id)
-    prove earlier.has_exact_mask(id)
+    prove earlier.is_sound_at(id)
     union_clears(
       work.own_guess,
       earlier.mask_of(work.feeder),
@@ -239,6 +250,7 @@ proof fn union_clears(own: Mask, a: Mask, b: Mask, c: Mask, bit: Mask) {
 proof fn users_restarted(earlier: Core, later: Core, load: Int) {
   require earlier.is_sound(), earlier.has_started(load), earlier.work(load).own_guess != 0
   require later.window.oldest == earlier.window.oldest, later.window.next == earlier.window.next
+  require later.state == earlier.state
   require every id in earlier.window.oldest..earlier.window.oldest + slot_count {
     later.work(id) == earlier.repaired(id, load)
   }
@@ -247,9 +259,9 @@ proof fn users_restarted(earlier: Core, later: Core, load: Int) {
 
   unfold earlier.is_sound()
   unfold later.is_sound()
-  prove every id in later.window.oldest..later.window.next { later.has_exact_mask(id) } by {
+  prove every id in later.window.oldest..later.window.next { later.is_sound_at(id) } by {
     work = earlier.work(id)
-    prove earlier.has_exact_mask(id)
+    prove earlier.is_sound_at(id)
     if not work.is_waiting and not earlier.has_used(id, load) {
       earlier.sources_are_spared(id, load)
     }
@@ -290,6 +302,7 @@ spec fn Core.is_spared(self, id: Int, load: Int) -> Bool {
 proof fn younger_discarded(earlier: Core, later: Core, last: Int) {
   require earlier.is_sound(), earlier.window.oldest <= last < earlier.window.next
   require later.window.oldest == earlier.window.oldest, later.window.next == last + 1
+  require later.state == earlier.state
   require every id in earlier.window.oldest..earlier.window.oldest + slot_count {
     if id <= last { later.work(id) == earlier.work(id) } else { later.work(id).is_vacant() }
   }
@@ -308,11 +321,46 @@ proof fn oldest_committed(earlier: Core, later: Core) {
   require later.window.oldest == oldest + 1, later.window.next == earlier.window.next
   require every id in oldest + 1..oldest + slot_count { later.work(id) == earlier.work(id) }
   require later.work(oldest + slot_count).is_vacant()
+  require later.state.memory.size == earlier.state.memory.size
+  require every register in 0..register_count {
+    later.state.registers[register]
+      == if register == earlier.work(oldest).instruction.d and register != 0 {
+        earlier.work(oldest).outcome.value
+      } else {
+        earlier.state.registers[register]
+      }
+  }
 
   claim later.is_sound()
 
   unfold earlier.is_sound()
   unfold later.is_sound()
+  prove every id in later.window.oldest..later.window.next { later.is_sound_at(id) } by {
+    prove earlier.is_sound_at(id)
+    earlier.reads_from_oldest(id)
+    prove later.a_of(id) == earlier.a_of(id) and later.b_of(id) == earlier.b_of(id)
+  }
+}
+
+// An operand that comes from the oldest instruction is in the register that it writes, and one
+// that's already committed isn't.
+proof fn Core.reads_from_oldest(self, id: Int) {
+  spec oldest = @window.oldest
+  spec written = @work(oldest).instruction.d
+  spec work = @work(id)
+
+  require oldest < id < @window.next
+
+  claim if work.a_producer <= oldest {
+    (work.a_producer == oldest) == (work.instruction.a == written and written != 0)
+  }
+
+  claim if work.b_producer <= oldest {
+    (work.b_producer == oldest) == (work.instruction.b == written and written != 0)
+  }
+
+  unfold @work(oldest)
+  unfold @work(id)
 }
 
 spec fn Core.id_in(self, slot: Int) -> Int { @window.oldest + place(slot - @window.oldest) }
@@ -320,7 +368,7 @@ spec fn Core.id_in(self, slot: Int) -> Int { @window.oldest + place(slot - @wind
 // What `is_sound` says of any one slot.
 proof fn Core.look_at(self, id: Int) {
   require @is_sound(), @window.oldest <= id < @window.oldest + slot_count
-  claim if id < @window.next { @has_exact_mask(id) } else { @work(id).is_vacant() }
+  claim if id < @window.next { @is_sound_at(id) } else { @work(id).is_vacant() }
 
   unfold @is_sound()
 }
