@@ -6,6 +6,10 @@ type Reply { value: u32 = 0, arrives_at: Int = 0 }
 
 // Gives a slow load a guess for its outcome, and returns false if it has to wait instead.
 inline fn Machine.try_guess(edit self, id: Id, reply: Reply) -> Bool {
+  spec earlier = (old self).core()
+  proved require @window.oldest <= id < @window.next
+  claim if result { @core().has_guessed(earlier, id, reply.value) } else { @core() == earlier }
+
   index = @window.entries[slot_of(id)].index
   if @policy.repair is none or @policy.never_guessed == index { return false }
   if @guesses.count() >= @design.guesses { return false }
@@ -21,6 +25,11 @@ inline fn Machine.try_guess(edit self, id: Id, reply: Reply) -> Bool {
   @replies[slot_of(id)] = reply
   @guesses.begin(slot_of(id))
   @tallies[index].guesses += 1
+  proof {
+    unfold earlier.work(id)
+    unfold @core().work(id)
+  }
+
   true
 }
 
@@ -68,6 +77,7 @@ inline fn Machine.confirm(edit self, load: Id) {
   prove every id in @window.oldest..@window.oldest + slot_count {
     was = earlier.work(id)
     @core().work(id) == Work { ..was, mask: was.mask & ~bit, own_guess: was.own_guess & ~bit }
+      and (id == load or @core().work(id).own_guess == was.own_guess)
   } by {
     unfold @core().work(id)
     unfold earlier.work(id)

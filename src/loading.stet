@@ -23,6 +23,10 @@ inline fn Machine.place_stores(edit self) {
 
 // Returns the loads that have to wait, since an older store might write what they read.
 inline fn Machine.held_loads(self) -> Slots {
+  claim every id in @window.oldest..@window.next {
+    if has(@window.loads, id) { has(result, id) or @core().follows_placed_stores(id) }
+  }
+
   store = @window.oldest_of(@unplaced) else return 0
   @window.loads & @window.younger_than(store)
 }
@@ -35,14 +39,27 @@ inline fn Machine.stored_by(self, store: Id) -> Access {
 // Returns the last store before a load that writes any of its bytes.
 inline fn Machine.store_feeding(self, load: Id, access: Access) -> Id? {
   proved require @window.oldest <= load < @window.next
-  claim if result is some(store) { @window.oldest <= store < load }
+  claim if result is some(store) {
+    @window.oldest <= store < load and @core().work(store).instruction.op.form == :store
+  }
+
+  claim every other in @window.oldest..load {
+    if @core().work(other).overlaps(access.address, access.size()) {
+      result is some(store) and other <= store
+    }
+  }
 
   var stores = @window.stores & @window.older_than(load)
   while @window.youngest_of(stores) is some(store) {
     invariant every id in @window.oldest..@window.oldest + slot_count {
-      if has(stores, id) { id < load }
+      if has(stores, id) { id < load and has(@window.stores, id) }
     }
 
+    invariant every other in @window.oldest..load {
+      if @core().work(other).overlaps(access.address, access.size()) { has(stores, other) }
+    }
+
+    proof { unfold @core().work(store) }
     if access.overlaps(@stored_by(store)) { return store }
     stores &= ~only(store)
   }
@@ -54,7 +71,8 @@ inline fn Machine.store_feeding(self, load: Id, access: Access) -> Id? {
 inline fn Machine.execute_load(edit self, id: Id, access: Access) -> Delay? {
   proved require @window.oldest <= id < @window.next,
     @core().work(id) == @core().work(id).without_result()
-  proved require @core().work(id).instruction.op.form == :load
+  proved require @core().work(id).instruction.op.form == :load, @core().follows_placed_stores(id)
+  proved require access == Access.by(@core().work(id).instruction.op, @core().address_of(id))
   claim if result is none {
     @core() == (old self).core()
   } else {
@@ -70,27 +88,43 @@ inline fn Machine.execute_load(edit self, id: Id, access: Access) -> Delay? {
       and history.has_earned(old @design.confidence)
   }
 
+  spec earlier = @core()
+  spec op = earlier.work(id).instruction.op
   if access.fault(@state.memory.size) is some(fault) {
-    @window.set_outcome(id, Outcome { fault })
-    @feeders[slot_of(id)] = proof_only(-1)
+    @record(id, Outcome { fault }, no_feeder)
     return 1
+  }
+
+  prove every other in @window.oldest..id { not earlier.work(other).is_unplaced } by {
+    unfold earlier.work(other)
   }
 
   if @store_feeding(id, access) is some(store) {
     if not @window.has_value(store) { return none }
     value = try access.read_from(@stored_by(store), @window.entries[slot_of(store)].outcome.value)
-    @window.set_outcome(id, Outcome { value })
-    @feeders[slot_of(id)] = proof_only(store)
-    @inherit_guesses(id, store)
+    proof { unfold earlier.work(store) }
+    prove earlier.work(store).instruction.op.form == :store
+    prove @stored_by(store)
+      == Access.by(earlier.work(store).instruction.op, earlier.work(store).outcome.address)
+    prove access.size() == meaning.size_of(op)
+      and @stored_by(store).size() == meaning.size_of(earlier.work(store).instruction.op)
+    prove earlier.has_value(store) and earlier.work(store).covers(access.address, access.size())
+    prove value == earlier.value_fed(store, op, access.address)
+    @record(id, Outcome { value }, store)
+    prove earlier.is_right_load(id, @core().work(id))
     return hit_cycles
   }
 
   value = @state.read(access)
-  @window.set_outcome(id, Outcome { value })
-  @feeders[slot_of(id)] = proof_only(-1)
+  prove value == earlier.value_fed(no_feeder, op, access.address)
+  @record(id, Outcome { value }, no_feeder)
+  prove earlier.is_right_load(id, @core().work(id))
+  spec recorded = @core()
   cycles = @cache.load(access.address, @now)
   if cycles == hit_cycles { return cycles }
 
   @slow_loads |= only(id)
-  if @try_guess(id, Reply { value, arrives_at: @now + cycles }) { hit_cycles } else { cycles }
+  if not @try_guess(id, Reply { value, arrives_at: @now + cycles }) { return cycles }
+  proof guessed(earlier, recorded, @core(), id)
+  hit_cycles
 }

@@ -60,11 +60,12 @@ type Machine {
   guesses: Guesses = Guesses.new(),
   replies: [Reply; slot_count] = [Reply {}; slot_count],
   // For a load that took its value from a store in the window, that store.
-  feeders: [ProofOnly<Id>; slot_count] = [proof_only(-1); slot_count],
+  feeders: [ProofOnly<Id>; slot_count] = [proof_only(no_feeder); slot_count],
   histories: List<History>,
   tallies: List<Tally>,
 }
 
+const no_feeder: Id = -1
 const after_halt = Int.max_value()
 
 // Runs the program until it ends, or has committed `limit` instructions.
@@ -180,7 +181,10 @@ inline fn Machine.start_ready(edit self) {
   while room > 0 and @window.oldest_of(candidates) is some(id) {
     invariant @core().is_sound()
     invariant every each in @window.oldest..@window.oldest + slot_count {
-      if has(candidates, each) { has(@window.ready, each) }
+      if has(candidates, each) {
+        has(@window.ready, each)
+          and (not has(@window.loads, each) or @core().follows_placed_stores(each))
+      }
     }
 
     candidates &= ~only(id)
@@ -191,8 +195,10 @@ inline fn Machine.start_ready(edit self) {
 // Returns false if it's a load that has to wait for a store.
 inline fn Machine.try_start(edit self, id: Id) -> Bool {
   proved require @core().is_sound(), @window.oldest <= id < @window.next, has(@window.ready, id)
+  proved require if has(@window.loads, id) { @core().follows_placed_stores(id) }
   claim @core().is_sound()
-  claim @window.oldest == old @window.oldest
+  claim @window.oldest == old @window.oldest and @window.next == old @window.next
+  claim @window.loads == old @window.loads and @unplaced == old @unplaced
   claim @window.ready == if result { old @window.ready & ~only(id) } else { old @window.ready }
 
   spec earlier = @core()
@@ -259,6 +265,10 @@ inline fn Machine.operand(self, producer: Id, register: Register) -> u32 {
 inline fn Machine.execute(edit self, id: Id) -> Delay? {
   proved require @window.oldest <= id < @window.next,
     @core().work(id) == @core().work(id).without_result()
+  proved require if @core().work(id).instruction.op.form == :load {
+    @core().follows_placed_stores(id)
+  }
+
   claim if result is none {
     @core() == (old self).core()
   } else {
@@ -284,9 +294,27 @@ inline fn Machine.execute(edit self, id: Id) -> Delay? {
     :load => return @execute_load(id, Access.by(op, a +% k))
   }
 
-  @window.set_outcome(id, outcome)
-  @feeders[slot_of(id)] = proof_only(-1)
+  @record(id, outcome, no_feeder)
   cycles_for(op)
+}
+
+// Gives an instruction its outcome, and the guesses of the store that fed it.
+inline fn Machine.record(edit self, id: Id, outcome: Outcome, feeder: Id) {
+  spec earlier = (old self).core()
+  spec was = earlier.work(id)
+  proved require @window.oldest <= id < @window.next
+  claim @core().is_step_of(earlier, id)
+  claim @core().work(id)
+    == Work { ..was, outcome, feeder, mask: was.mask | earlier.mask_of(feeder) }
+
+  @window.set_outcome(id, outcome)
+  @feeders[slot_of(id)] = proof_only(feeder)
+  @inherit_guesses(id, feeder)
+  proof {
+    unfold earlier.work(id)
+    unfold earlier.work(feeder)
+    unfold @core().work(id)
+  }
 }
 
 table cycles_for(op: Op) -> Delay {
@@ -448,6 +476,7 @@ inline fn Machine.commit_oldest(edit self) {
   entry = @window.entries[slot_of(id)]
   proof {
     earlier.look_at(id)
+    earlier.oldest_is_right()
     unfold earlier.work(id)
   }
 

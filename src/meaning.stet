@@ -1,6 +1,6 @@
 // What a program means, by README.md: one instruction at a time, in exact arithmetic. The machine
 // is proved against this, so it calls none of the machine's code.
-import ./instruction { Instruction, Op }
+import ./instruction { Instruction, Op, register_count }
 import ./operations { Fault }
 import ./state { Outcome }
 
@@ -64,4 +64,77 @@ pub spec fn computed(instruction: Instruction, a: u32, b: u32, memory_size: Int)
     }
     :halt | :output | :load => Outcome { value: a }
   }
+}
+
+// A word's bytes are numbered from the lowest.
+pub spec fn byte_of(value: u32, number: Int) -> u8 {
+  opaque
+  u8.wrap(match number {
+    0 => value
+    1 => value >> 8
+    2 => value >> 16
+    else => value >> 24
+  })
+}
+
+pub spec fn byte_at(memory: [u8], address: Int) -> u8 { memory.get(address) else 0 }
+
+// What a load makes of the four bytes that start at its address.
+pub spec fn loaded(op: Op, first: u8, second: u8, third: u8, fourth: u8) -> u32 {
+  if size_of(op) == 1 {
+    first
+  } else {
+    u32(first + 0x100 * second + 0x1_0000 * third + 0x100_0000 * fourth)
+  }
+}
+
+pub spec fn read(memory: [u8], op: Op, at: Int) -> u32 {
+  loaded(
+    op,
+    byte_at(memory, at),
+    byte_at(memory, at + 1),
+    byte_at(memory, at + 2),
+    byte_at(memory, at + 3),
+  )
+}
+
+pub spec fn outcome_of(
+  instruction: Instruction,
+  registers: [u32; register_count],
+  memory: [u8],
+) -> Outcome {
+  Instruction { op, a, b, k, .. } = instruction
+  if op.form != :load {
+    return computed(instruction, registers[a], registers[b], memory.size)
+  }
+
+  address = word(registers[a] + k)
+  match fault_of(op, address, memory.size) {
+    some(fault) => Outcome { fault }
+    none => Outcome { value: read(memory, op, address) }
+  }
+}
+
+pub spec fn writes(op: Op, outcome: Outcome, at: Int) -> Bool {
+  op.form == :store and outcome.address <= at < outcome.address + size_of(op)
+}
+
+// Returns a byte of memory as it is after an instruction that doesn't fault.
+pub spec fn byte_after(memory: [u8], op: Op, outcome: Outcome, at: Int) -> u8 {
+  if writes(op, outcome, at) {
+    byte_of(outcome.value, at - outcome.address)
+  } else {
+    byte_at(memory, at)
+  }
+}
+
+// What a load gets from a value that's being stored, if it starts `offset` bytes in.
+pub spec fn read_from(stored: u32, op: Op, offset: Int) -> u32 {
+  loaded(
+    op,
+    byte_of(stored, offset),
+    byte_of(stored, offset + 1),
+    byte_of(stored, offset + 2),
+    byte_of(stored, offset + 3),
+  )
 }

@@ -46,6 +46,10 @@ pub fn Access.by(op: Op, address: u32) -> Access {
   Access { address, is_word: op is :load_word | :store_word }
 }
 
+pub spec fn Access.as_load(self) -> Op {
+  if @is_word { :load_word } else { :load_byte }
+}
+
 pub fn Access.size(self) -> Int {
   if @is_word { 4 } else { 1 }
 }
@@ -61,6 +65,12 @@ pub fn Access.overlaps(self, other: Access) -> Bool {
 
 // Returns what a load reads from a store of `stored`, or none if the store lacks any of its bytes.
 pub fn Access.read_from(self, store: Access, stored: u32) -> u32? {
+  claim (result is not none)
+    == (store.address <= @address and @address + @size() <= store.address + store.size())
+  claim if result is some(value) {
+    value == meaning.read_from(stored, @as_load(), @address - store.address)
+  }
+
   offset = Int(@address) - Int(store.address)
   if offset < 0 or offset + @size() > store.size() { return none }
   if @is_word { stored } else { (stored >> (8 * offset)) & 0xff }

@@ -97,7 +97,9 @@ spec fn Core.is_sound(self) -> Bool {
     and every id in @window.next..@window.oldest + slot_count { @work(id).is_vacant() }
 }
 
-spec fn Core.is_sound_at(self, id: Int) -> Bool { @has_exact_mask(id) and @has_current_outcome(id) }
+spec fn Core.is_sound_at(self, id: Int) -> Bool {
+  @has_exact_mask(id) and @has_current_outcome(id) and @is_placed_for_good(id)
+}
 
 // A result's mask is its own guess, and the guesses of its operands and of the store that fed it.
 // None of those values has been taken back.
@@ -133,9 +135,72 @@ spec fn Core.has_current_outcome(self, id: Int) -> Bool {
   work = @work(id)
   form = work.instruction.op.form
   if work.is_unplaced and form != :store { return false }
-  if work.is_waiting or form == :load { return true }
+  if work.is_waiting { return true }
+  if form == :load { return @has_current_load(id) }
   work.own_guess == 0
     and work.outcome == meaning.computed(work.instruction, @a_of(id), @b_of(id), @state.memory.size)
+}
+
+spec fn Core.address_of(self, id: Int) -> u32 { meaning.word(@a_of(id) + @work(id).instruction.k) }
+
+// Once loads may pass a store, no repair can change its address.
+spec fn Core.is_placed_for_good(self, id: Int) -> Bool {
+  work = @work(id)
+  work.instruction.op.form != :store
+    or work.is_unplaced
+    or (@has_value(work.a_producer)
+      and @mask_of(work.a_producer) == 0
+      and work.outcome.address == @address_of(id))
+}
+
+// A load has, or is about to get from memory, the bytes that the last store before it leaves there.
+spec fn Core.has_current_load(self, id: Int) -> Bool {
+  opaque
+  @is_right_load(id, @work(id))
+}
+
+spec fn Core.is_right_load(self, id: Int, work: Work) -> Bool {
+  (op, at, feeder) = (work.instruction.op, @address_of(id), work.feeder)
+  if meaning.fault_of(op, at, @state.memory.size) is some(fault) {
+    return work.outcome == Outcome { fault } and work.own_guess == 0
+  }
+
+  work.outcome == Outcome { value: work.outcome.value }
+    and work.true_value() == @value_fed(feeder, op, at)
+    and (feeder < @window.oldest or @work(feeder).covers(at, meaning.size_of(op)))
+    and every other in @window.oldest..id {
+      other <= feeder or @work(other).stays_off(at, meaning.size_of(op))
+    }
+}
+
+spec fn Work.true_value(self) -> u32 {
+  if @own_guess == 0 { @outcome.value } else { @reply }
+}
+
+spec fn Core.value_fed(self, feeder: Int, op: Op, at: Int) -> u32 {
+  if feeder < @window.oldest { return meaning.read(@state.memory, op, at) }
+  Outcome { value, address, .. } = @work(feeder).outcome
+  meaning.read_from(value, op, at - address)
+}
+
+spec fn Work.covers(self, at: Int, size: Int) -> Bool {
+  meaning.writes(@instruction.op, @outcome, at)
+    and meaning.writes(@instruction.op, @outcome, at + size - 1)
+}
+
+spec fn Work.overlaps(self, at: Int, size: Int) -> Bool {
+  @instruction.op.form == :store
+    and @outcome.address < at + size
+    and at < @outcome.address + meaning.size_of(@instruction.op)
+}
+
+// Whether it's sure to write none of these bytes.
+spec fn Work.stays_off(self, at: Int, size: Int) -> Bool {
+  not @is_unplaced and not @overlaps(at, size)
+}
+
+spec fn Core.follows_placed_stores(self, id: Int) -> Bool {
+  every other in @window.oldest..id { not has(@unplaced, other) }
 }
 
 spec fn Core.has_used(self, id: Int, load: Int) -> Bool {

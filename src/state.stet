@@ -27,19 +27,15 @@ pub fn State.new(program: Program) -> State {
 }
 
 pub inline fn State.read(self, access: Access) -> u32 {
+  claim result == meaning.read(@memory, access.as_load(), access.address)
+
   if access.is_word { @memory.load_le32(access.address) } else { @memory[access.address] }
 }
 
 // Makes an outcome permanent, or delivers its fault.
 pub inline fn State.commit(edit self, index: Int, instruction: Instruction, outcome: Outcome) {
-  // Whatever was guessed, this is what the instruction comes to on the permanent registers.
-  proved require instruction.op.form == :load
-    or outcome == meaning.computed(
-      instruction,
-      @registers[instruction.a],
-      @registers[instruction.b],
-      @memory.size,
-    )
+  // Whatever was guessed, this is what the instruction comes to on the permanent state.
+  proved require outcome == meaning.outcome_of(instruction, @registers, @memory)
 
   // An instruction that faults changes nothing else.
   claim if outcome.fault is some(fault) {
@@ -55,6 +51,12 @@ pub inline fn State.commit(edit self, index: Int, instruction: Instruction, outc
         } else {
           (old @registers)[register]
         }
+    }
+  }
+
+  claim if outcome.fault is none {
+    every at in 0..@memory.size {
+      @memory[at] == meaning.byte_after(old @memory, instruction.op, outcome, at)
     }
   }
 

@@ -65,10 +65,53 @@ proof fn one_changed(earlier: Core, later: Core, id: Int) {
     now.is_usable and now.mask == was.mask and now.outcome == was.outcome
   }
 
+  require if id < earlier.window.next { now.has_footprint_of(was) }
+
   claim later.is_sound()
 
   unfold earlier.is_sound()
   unfold later.is_sound()
+  prove every other in oldest..later.window.next { later.is_sound_at(other) } by {
+    if other != id {
+      prove earlier.is_sound_at(other)
+      if earlier.has_started_load(other) { load_is_undisturbed(earlier, later, other) }
+    }
+  }
+}
+
+spec fn Core.has_started_load(self, id: Int) -> Bool {
+  @has_started(id) and @work(id).instruction.op.form == :load
+}
+
+// It's the same instruction, and if it was a placed store, it still is, at the same address.
+spec fn Work.has_footprint_of(self, was: Work) -> Bool {
+  @instruction == was.instruction
+    and (was.is_unplaced
+      or (not @is_unplaced
+        and (@instruction.op.form != :store or @outcome.address == was.outcome.address)))
+}
+
+// A load stays right while its address, its feeder and the stores that it passed stay as they are.
+proof fn load_is_undisturbed(earlier: Core, later: Core, id: Int) {
+  spec was = earlier.work(id)
+  spec now = later.work(id)
+  spec oldest = earlier.window.oldest
+
+  require earlier.has_current_load(id), later.state == earlier.state, later.window.oldest == oldest
+  require now.instruction == was.instruction,
+    now.feeder == was.feeder,
+    later.a_of(id) == earlier.a_of(id)
+  require now.true_value() == was.true_value(), now.own_guess == 0 or was.own_guess != 0
+  require now.outcome == was.outcome
+    or (was.own_guess != 0 and now.outcome == Outcome { value: was.reply })
+  require was.feeder < id,
+    was.feeder < oldest or later.work(was.feeder).outcome == earlier.work(was.feeder).outcome
+  require every other in oldest..id { later.work(other).has_footprint_of(earlier.work(other)) }
+
+  claim later.has_current_load(id)
+
+  unfold earlier.has_current_load(id)
+  unfold later.has_current_load(id)
 }
 
 spec fn Core.is_step_of(self, earlier: Core, id: Int) -> Bool {
@@ -100,10 +143,42 @@ spec fn Core.has_executed(self, earlier: Core, id: Int) -> Bool {
     and feeder < id
     and earlier.has_value(feeder)
     and mask == own_guess | earlier.mask_of(feeder)
-    and (instruction.op.form == :load
-      or (own_guess == 0
+    and if instruction.op.form == :load {
+      earlier.is_right_load(id, @work(id))
+    } else {
+      own_guess == 0
         and outcome
-          == meaning.computed(instruction, earlier.a_of(id), earlier.b_of(id), @state.memory.size)))
+          == meaning.computed(instruction, earlier.a_of(id), earlier.b_of(id), @state.memory.size)
+    }
+}
+
+// It has a guess for its outcome, and its true value is put by until memory answers.
+spec fn Core.has_guessed(self, earlier: Core, id: Int, reply: u32) -> Bool {
+  Work { outcome, own_guess, .. } = @work(id)
+  was = earlier.work(id)
+  @is_step_of(earlier, id)
+    and own_guess != 0
+    and @work(id) == Work {
+      ..was,
+      outcome: Outcome { value: outcome.value },
+      reply,
+      own_guess,
+      mask: was.mask | own_guess,
+    }
+}
+
+proof fn guessed(earlier: Core, recorded: Core, later: Core, id: Int) {
+  spec unguessed = recorded.work(id)
+
+  require recorded.has_executed(earlier, id),
+    later.has_guessed(recorded, id, unguessed.outcome.value)
+  require unguessed.instruction.op.form == :load,
+    unguessed.outcome.fault is none,
+    unguessed.own_guess == 0,
+    unguessed.mask == 0
+  require unguessed.feeder < earlier.window.oldest
+
+  claim later.has_executed(earlier, id)
 }
 
 spec fn Core.launched(self, id: Int) -> Work {
@@ -130,6 +205,17 @@ proof fn started(earlier: Core, executed: Core, later: Core, id: Int) {
   earlier.look_at(id)
   others_are_alike(earlier, executed, id)
   others_are_alike(executed, later, id)
+  prove later.a_of(id) == earlier.a_of(id) and later.b_of(id) == earlier.b_of(id)
+  unfold meaning.computed(
+    was.instruction,
+    earlier.a_of(id),
+    earlier.b_of(id),
+    earlier.state.memory.size,
+  )
+  prove if was.instruction.op.form == :load { later.has_current_load(id) } by {
+    unfold later.has_current_load(id)
+  }
+
   one_changed(earlier, later, id)
 }
 
@@ -150,6 +236,7 @@ proof fn moved_on(earlier: Core, later: Core, id: Int) {
 
   earlier.look_at(id)
   others_are_alike(earlier, later, id)
+  if earlier.has_started_load(id) { load_is_undisturbed(earlier, later, id) }
   one_changed(earlier, later, id)
 }
 
@@ -158,6 +245,7 @@ proof fn placed(earlier: Core, later: Core, id: Int) {
   spec address = meaning.word(earlier.a_of(id) + was.instruction.k)
 
   require earlier.is_sound(), later.is_step_of(earlier, id), was.is_unplaced
+  require earlier.has_value(was.a_producer), earlier.mask_of(was.a_producer) == 0
   require later.work(id)
     == Work { ..was, is_unplaced: false, outcome: Outcome { ..was.outcome, address } }
 
@@ -218,10 +306,12 @@ proof fn guess_ended(earlier: Core, later: Core, load: Int) {
   spec bit = earlier.work(load).own_guess
 
   require earlier.is_sound(), earlier.has_started(load)
+  require earlier.work(load).outcome.value == earlier.work(load).reply
   require later.window == earlier.window, later.state == earlier.state
   require every id in earlier.window.oldest..earlier.window.oldest + slot_count {
     was = earlier.work(id)
     later.work(id) == Work { ..was, mask: was.mask & ~bit, own_guess: was.own_guess & ~bit }
+      and (id == load or later.work(id).own_guess == was.own_guess)
   }
 
   claim later.is_sound()
@@ -238,6 +328,7 @@ proof fn guess_ended(earlier: Core, later: Core, load: Int) {
       earlier.mask_of(work.b_producer),
       bit,
     )
+    if earlier.has_started_load(id) { load_is_undisturbed(earlier, later, id) }
   }
 }
 
@@ -259,11 +350,18 @@ proof fn users_restarted(earlier: Core, later: Core, load: Int) {
 
   unfold earlier.is_sound()
   unfold later.is_sound()
+  prove earlier.is_sound_at(load)
+  prove earlier.mask_of(load) != 0
+  prove every id in later.window.oldest..later.window.next {
+    later.work(id).has_footprint_of(earlier.work(id))
+  }
+
   prove every id in later.window.oldest..later.window.next { later.is_sound_at(id) } by {
     work = earlier.work(id)
     prove earlier.is_sound_at(id)
     if not work.is_waiting and not earlier.has_used(id, load) {
       earlier.sources_are_spared(id, load)
+      if earlier.has_started_load(id) { load_is_undisturbed(earlier, later, id) }
     }
   }
 }
@@ -311,6 +409,10 @@ proof fn younger_discarded(earlier: Core, later: Core, last: Int) {
 
   unfold earlier.is_sound()
   unfold later.is_sound()
+  prove every id in later.window.oldest..later.window.next { later.is_sound_at(id) } by {
+    prove earlier.is_sound_at(id)
+    if earlier.has_started_load(id) { load_is_undisturbed(earlier, later, id) }
+  }
 }
 
 // The oldest instruction is committed.
@@ -321,7 +423,7 @@ proof fn oldest_committed(earlier: Core, later: Core) {
   require later.window.oldest == oldest + 1, later.window.next == earlier.window.next
   require every id in oldest + 1..oldest + slot_count { later.work(id) == earlier.work(id) }
   require later.work(oldest + slot_count).is_vacant()
-  require later.state.memory.size == earlier.state.memory.size
+  require later.has_memory_after(earlier)
   require every register in 0..register_count {
     later.state.registers[register]
       == if register == earlier.work(oldest).instruction.d and register != 0 {
@@ -339,7 +441,47 @@ proof fn oldest_committed(earlier: Core, later: Core) {
     prove earlier.is_sound_at(id)
     earlier.reads_from_oldest(id)
     prove later.a_of(id) == earlier.a_of(id) and later.b_of(id) == earlier.b_of(id)
+    if earlier.has_started_load(id) { load_survives_commit(earlier, later, id) }
   }
+}
+
+spec fn Core.has_memory_after(self, earlier: Core) -> Bool {
+  Work { instruction, outcome, .. } = earlier.work(earlier.window.oldest)
+  @state.memory.size == earlier.state.memory.size and every at in 0..@state.memory.size {
+    @state.memory[at] == meaning.byte_after(earlier.state.memory, instruction.op, outcome, at)
+  }
+}
+
+// If its feeder is committed, memory now has its bytes. Any other store leaves them alone.
+proof fn load_survives_commit(earlier: Core, later: Core, id: Int) {
+  spec oldest = earlier.window.oldest
+
+  require earlier.has_current_load(id), oldest < id, later.window.oldest == oldest + 1
+  require later.has_memory_after(earlier),
+    later.a_of(id) == earlier.a_of(id),
+    earlier.work(id).feeder < id
+  require every other in oldest + 1..id + 1 { later.work(other) == earlier.work(other) }
+
+  claim later.has_current_load(id)
+
+  unfold earlier.has_current_load(id)
+  unfold later.has_current_load(id)
+  spec work = earlier.work(id)
+  prove later.work(id) == work
+  cases work.feeder < oldest, work.feeder == oldest, meaning.size_of(work.instruction.op) == 1
+}
+
+// An instruction that rests on no guess, and has nothing older, has the outcome of the permanent
+// state.
+proof fn Core.oldest_is_right(self) {
+  spec oldest = @work(@window.oldest)
+
+  require @is_sound(), @has_started(@window.oldest), oldest.mask == 0
+
+  claim oldest.outcome == meaning.outcome_of(oldest.instruction, @state.registers, @state.memory)
+
+  @look_at(@window.oldest)
+  unfold @has_current_load(@window.oldest)
 }
 
 // An operand that comes from the oldest instruction is in the register that it writes, and one
