@@ -119,6 +119,11 @@ fn Machine.repair(edit self, load: Id) {
   @histories[index].lose_confidence()
 
   prove @core() == earlier
+  proof {
+    earlier.look_at(load)
+    unfold earlier.work(load)
+  }
+
   proof earlier.users_are_self_contained(load, users)
   @window.set_outcome(load, Outcome { value: @replies[slot_of(load)].value })
   @timers.set(load, @now, @design.repair_cycles)

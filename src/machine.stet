@@ -36,7 +36,7 @@ pub data Tally {
 pub data Run { state: State, cycles: Int, tallies: List<Tally> }
 
 type Machine {
-  code: [Instruction],
+  program: read Program,
   design: Design,
   policy: Policy,
   limit: Int,
@@ -70,11 +70,15 @@ const after_halt = Int.max_value()
 
 // Runs the program until it ends, or has committed `limit` instructions.
 pub fn run(program: Program, design: Design, policy: Policy, limit: Int?) -> Run {
+  // Whatever the machine and its guesses, the output, registers, memory and ending are those of
+  // running the program one instruction at a time.
+  claim meaning.run(program, limit else Int.max_value()).matches(result.state)
+
   claim never uses Guesses.begin except [Machine.execute_load]
   claim never uses State.commit except [Machine.commit_oldest]
 
   var machine = Machine {
-    code: program.code,
+    program,
     design,
     policy,
     limit: limit else Int.max_value(),
@@ -87,11 +91,25 @@ pub fn run(program: Program, design: Design, policy: Policy, limit: Int?) -> Run
     tallies: List.filled(program.code.size, Tally {}),
   }
 
-  prove machine.core().is_sound() by { unfold machine.core().is_sound() }
+  prove machine.core().is_sound() by {
+    unfold machine.core().is_sound()
+    unfold meaning.run(program, 0)
+  }
+
   while not machine.has_ended() {
+    invariant machine.core().is_up_to_date()
     invariant machine.state.ending is not none or machine.core().is_sound()
 
     machine.run_cycle()
+  }
+
+  proof if machine.state.ending is not none and machine.window.oldest <= machine.limit {
+    meaning.stays_ended(program, machine.window.oldest, machine.limit)
+  }
+
+  proof {
+    unfold meaning.run(program, machine.limit)
+    unfold meaning.run(program, 0)
   }
 
   Run { cycles: machine.now, state: take machine.state, tallies: take machine.tallies }
@@ -103,6 +121,7 @@ inline fn Machine.has_ended(self) -> Bool {
 
 fn Machine.run_cycle(edit self) {
   proved require @core().is_sound()
+  claim @core().is_up_to_date()
   claim @state.ending is not none or @core().is_sound()
 
   @is_active = false
@@ -121,6 +140,7 @@ fn Machine.run_cycle(edit self) {
     @fetch()
   }
 
+  proof if @state.ending is none { @core().look_at(@window.oldest) }
   @now = if @is_active { @now + 1 } else { @next_event() }
 }
 
@@ -154,7 +174,12 @@ inline fn Machine.fetch_one(edit self) -> Op {
 
   spec earlier = @core()
   index = @fetch_index
-  fetched = if index == @code.size { Instruction { op: :halt } } else { @code[index] }
+  fetched = if index == @program.code.size {
+    Instruction { op: :halt }
+  } else {
+    @program.code[index]
+  }
+
   id = @window.add(index, fetched)
   @is_active = true
   @fetch_index += 1
@@ -352,30 +377,62 @@ inline fn Machine.finish(edit self, id: Id) {
 // work that never used it.
 inline fn Machine.resolve_branches(edit self) {
   proved require @core().is_sound()
-  claim @core().is_sound()
+  claim @core().is_sound() and @core().has_resolved_branches()
 
   var candidates = @mispredicted
   while @window.oldest_of(candidates) is some(id) {
     invariant every each in @window.oldest..@window.oldest + slot_count {
-      if has(candidates, each) { has(@mispredicted, each) }
+      work = @core().work(each)
+      if has(candidates, each) {
+        work.is_mispredicted
+      } else {
+        not work.is_mispredicted or work.mask != 0
+      }
+    }
+
+    proof {
+      @core().look_at(id)
+      unfold @core().work(id)
     }
 
     candidates &= ~only(id)
     if not @is_certain(id) { continue }
-    entry = @window.entries[slot_of(id)]
-    spec earlier = @core()
-    proof earlier.look_at(id)
-    @mispredicted &= ~only(id)
-    proof moved_on(earlier, @core(), id)
-    @refetch_after(id, if entry.outcome.value != 0 { entry.instruction.k } else { entry.index + 1 })
+    @turn_around(id)
     return
+  }
+}
+
+inline fn Machine.turn_around(edit self, branch: Id) {
+  spec earlier = (old self).core()
+  proved require earlier.is_sound(),
+    earlier.has_started(branch),
+    earlier.work(branch).is_mispredicted
+  claim @core().is_sound() and @window.oldest == old @window.oldest and @window.next == branch + 1
+  claim not @core().work(branch).is_mispredicted
+  claim every kept in @window.oldest..branch { @core().work(kept) == earlier.work(kept) }
+
+  proof {
+    earlier.look_at(branch)
+    unfold earlier.work(branch)
+  }
+
+  entry = @window.entries[slot_of(branch)]
+  goes_to_target = entry.outcome.value != 0
+  @refetch_after(branch, if goes_to_target { entry.instruction.k } else { entry.index + 1 })
+  spec cut = Core { ..@core(), fetch_index: earlier.work(branch).successor() }
+  prove cut.work(branch) == earlier.work(branch)
+  @mispredicted &= ~only(branch)
+  @fetched_as_taken ^= only(branch)
+  proof {
+    unfold cut.work(branch)
+    unfold @core().work(branch)
+    turned(cut, @core(), branch)
   }
 }
 
 // Stops these instructions, and forgets what came of running them.
 fn Machine.cancel(edit self, slots: Slots) {
   proved require @guesses.is_self_contained(slots)
-  claim @window == old @window and @unplaced == old @unplaced
   claim every id in @window.oldest..@window.oldest + slot_count {
     was = (old self).core().work(id)
     @core().work(id)
@@ -411,7 +468,8 @@ fn Machine.cancel(edit self, slots: Slots) {
 // Discards all the work that's younger than `id`, and sends fetch to the instruction at `index`.
 fn Machine.refetch_after(edit self, id: Id, index: Int) {
   proved require @core().is_sound(), @window.oldest <= id < @window.next
-  claim @core().is_sound()
+  claim @fetch_index == index
+    and Core { ..@core(), fetch_index: (old self).core().work(id).successor() }.is_sound()
   claim @window.oldest == old @window.oldest and @window.next == id + 1
   claim every kept in @window.oldest..@window.next {
     @core().work(kept) == (old self).core().work(kept)
@@ -440,15 +498,22 @@ fn Machine.refetch_after(edit self, id: Id, index: Int) {
     cases each <= id, each < earlier.window.next
   }
 
-  proof younger_discarded(earlier, @core(), id)
+  proof younger_discarded(
+    earlier,
+    Core { ..@core(), fetch_index: earlier.work(id).successor() },
+    id,
+  )
 }
 
 inline fn Machine.commit(edit self) {
-  proved require @core().is_sound()
+  proved require @core().is_sound(), @core().has_resolved_branches()
+  claim @core().is_up_to_date()
   claim @state.ending is not none or @core().is_sound()
 
+  proof @core().look_at(@window.oldest)
   for done in 0..min(@design.width, @window.size()) {
     invariant @state.ending is not none or @core().is_sound()
+    invariant @core().is_up_to_date() and @core().has_resolved_branches()
     invariant @window.oldest == old @window.oldest + done and @window.next == old @window.next
 
     id = @window.oldest
@@ -465,11 +530,13 @@ inline fn Machine.commit_oldest(edit self) {
   // No result becomes permanent, and no fault is delivered, while it depends on a guess.
   proved require earlier.is_sound(), earlier.has_started(@window.oldest)
   proved require not oldest.is_running and oldest.mask == 0
+  proved require earlier.has_resolved_branches(), not @has_ended()
   claim before State.commit(_, _, instruction, outcome) {
     instruction == oldest.instruction and outcome == oldest.outcome
   }
 
   claim @state.ending is not none or @core().is_sound()
+  claim @core().is_up_to_date() and @core().has_resolved_branches()
   claim @window.oldest == old @window.oldest + 1 and @window.next == old @window.next
 
   id = @window.oldest
@@ -481,8 +548,8 @@ inline fn Machine.commit_oldest(edit self) {
   }
 
   @state.commit(entry.index, entry.instruction, entry.outcome)
+  proof takes_plain_step(earlier, @state)
   if entry.outcome.fault is none { @learn_from(id) }
-  @mispredicted &= ~only(id)
   @unplaced &= ~only(id)
   @slow_loads &= ~only(id)
   @window.remove_oldest()

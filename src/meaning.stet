@@ -2,9 +2,87 @@
 // is proved against this, so it calls none of the machine's code.
 import ./instruction { Instruction, Op, register_count }
 import ./operations { Fault }
-import ./state { Outcome }
+import ./program { Program }
+import ./state { Ending, Outcome, State }
 
 const word_values = 1 << 32
+
+// A program between two of its instructions. `index` is that of the next one.
+pub spec data Snapshot {
+  index: Int,
+  registers: List<u32>,
+  memory: List<u8>,
+  output: List<u32>,
+  instruction_count: Int,
+  ending: Ending?,
+}
+
+pub spec fn Snapshot.matches(self, state: State) -> Bool {
+  @registers == state.registers[..]
+    and @memory == state.memory
+    and @output == state.output
+    and @instruction_count == state.instruction_count
+    and @ending == state.ending
+}
+
+// Runs a program for this many instructions, or until it ends.
+pub spec fn run(program: Program, count: Int) -> Snapshot {
+  opaque
+
+  claim if result.ending is none { result.instruction_count == max(count, 0) }
+
+  if count <= 0 { return start(program) }
+  now = run(program, count - 1)
+  if now.ending is none { step(now, instruction_at(program, now.index)) } else { now }
+}
+
+pub spec fn start(program: Program) -> Snapshot {
+  Snapshot {
+    index: 0,
+    registers: range_list(0, register_count).map(_ => u32(0)),
+    memory: range_list(0, program.memory_size).map(at => byte_at(program.image, at)),
+    output: [],
+    instruction_count: 0,
+    ending: none,
+  }
+}
+
+pub spec fn instruction_at(program: Program, index: Int) -> Instruction {
+  program.code.get(index) else Instruction { op: :halt }
+}
+
+pub spec fn step(now: Snapshot, instruction: Instruction) -> Snapshot {
+  Instruction { op, d, k, .. } = instruction
+  outcome = outcome_of(instruction, now.registers, now.memory)
+  if outcome.fault is some(fault) {
+    return Snapshot { ..now, ending: :faulted(fault, now.index) }
+  }
+
+  Snapshot {
+    index: if op.form == :branch and outcome.value != 0 { k } else { now.index + 1 },
+    registers: if 0 < d < now.registers.size {
+      now.registers.with_item_at(d, outcome.value)
+    } else {
+      now.registers
+    },
+    memory: range_list(0, now.memory.size).map(at => byte_after(now.memory, op, outcome, at)),
+    output: if op == :output { now.output + [outcome.value] } else { now.output },
+    instruction_count: now.instruction_count + 1,
+    ending: if op == :halt { :halted } else { none },
+  }
+}
+
+pub proof fn stays_ended(program: Program, count: Int, more: Int) {
+  require run(program, count).ending is not none, count <= more
+  decreases more - count
+  claim run(program, more) == run(program, count)
+
+  if count < more {
+    stays_ended(program, count, more - 1)
+    unfold run(program, more)
+    unfold run(program, count)
+  }
+}
 
 // Returns none for a division by zero.
 pub spec fn arithmetic(op: Op, a: u32, b: u32) -> u32? {
@@ -98,17 +176,12 @@ pub spec fn read(memory: [u8], op: Op, at: Int) -> u32 {
   )
 }
 
-pub spec fn outcome_of(
-  instruction: Instruction,
-  registers: [u32; register_count],
-  memory: [u8],
-) -> Outcome {
-  Instruction { op, a, b, k, .. } = instruction
-  if op.form != :load {
-    return computed(instruction, registers[a], registers[b], memory.size)
-  }
+pub spec fn outcome_of(instruction: Instruction, registers: [u32], memory: [u8]) -> Outcome {
+  Instruction { op, k, .. } = instruction
+  (a, b) = (registers.get(instruction.a) else 0, registers.get(instruction.b) else 0)
+  if op.form != :load { return computed(instruction, a, b, memory.size) }
 
-  address = word(registers[a] + k)
+  address = word(a + k)
   match fault_of(op, address, memory.size) {
     some(fault) => Outcome { fault }
     none => Outcome { value: read(memory, op, address) }

@@ -5,24 +5,32 @@ import ./meaning
 
 // The parts of the machine that can affect what a program does.
 spec data Core {
+  program: Program,
+  limit: Int,
   state: State,
   window: Window,
   guesses: Guesses,
   running: Slots,
   mispredicted: Slots,
   unplaced: Slots,
+  fetched_as_taken: Slots,
+  fetch_index: Int,
   feeders: [ProofOnly<Id>; slot_count],
   replies: [Reply; slot_count],
 }
 
 spec fn Machine.core(self) -> Core {
   Core {
+    program: @program,
+    limit: @limit,
     state: @state,
     window: @window,
     guesses: @guesses,
     running: @timers.running,
     mispredicted: @mispredicted,
     unplaced: @unplaced,
+    fetched_as_taken: @fetched_as_taken,
+    fetch_index: @fetch_index,
     feeders: @feeders,
     replies: @replies,
   }
@@ -30,6 +38,7 @@ spec fn Machine.core(self) -> Core {
 
 // One instruction in flight, gathered from the machine's sets and arrays.
 spec data Work {
+  index: Int,
   instruction: Instruction,
   a_producer: Int,
   b_producer: Int,
@@ -41,6 +50,7 @@ spec data Work {
   is_usable: Bool,
   is_mispredicted: Bool,
   is_unplaced: Bool,
+  is_fetched_as_taken: Bool,
   own_guess: Mask,
   mask: Mask,
 }
@@ -49,6 +59,7 @@ spec fn Core.work(self, id: Int) -> Work {
   opaque
   entry = @window.entry(id)
   Work {
+    index: entry.index,
     instruction: entry.instruction,
     a_producer: entry.a_producer,
     b_producer: entry.b_producer,
@@ -60,6 +71,7 @@ spec fn Core.work(self, id: Int) -> Work {
     is_usable: has(@window.usable, id),
     is_mispredicted: has(@mispredicted, id),
     is_unplaced: has(@unplaced, id),
+    is_fetched_as_taken: has(@fetched_as_taken, id),
     own_guess: @guesses.own[place(id)],
     mask: @guesses.masks[place(id)],
   }
@@ -93,12 +105,47 @@ spec fn Core.mask_of(self, id: Int) -> Mask {
 
 spec fn Core.is_sound(self) -> Bool {
   opaque
-  (every id in @window.oldest..@window.next { @is_sound_at(id) })
+  @is_up_to_date()
+    and @fetch_index == @index_at(@window.next)
+    and (every id in @window.oldest..@window.next { @is_sound_at(id) })
     and every id in @window.next..@window.oldest + slot_count { @work(id).is_vacant() }
 }
 
 spec fn Core.is_sound_at(self, id: Int) -> Bool {
-  @has_exact_mask(id) and @has_current_outcome(id) and @is_placed_for_good(id)
+  @has_exact_mask(id) and @has_current_outcome(id) and @is_placed_for_good(id) and @is_on_path(id)
+}
+
+// The permanent state is that of running the committed instructions one at a time.
+spec fn Core.is_up_to_date(self) -> Bool {
+  @window.oldest <= max(@limit, 0) and meaning.run(@program, @window.oldest).matches(@state)
+}
+
+// The window goes on from there, the way that each branch was predicted, and no wrong prediction is
+// overlooked.
+spec fn Core.is_on_path(self, id: Int) -> Bool {
+  work = @work(id)
+  work.index == @index_at(id)
+    and work.instruction == meaning.instruction_at(@program, work.index)
+    and work.is_mispredicted == work.has_gone_the_other_way()
+}
+
+spec fn Core.index_at(self, id: Int) -> Int {
+  if id == @window.oldest { meaning.run(@program, id).index } else { @work(id - 1).successor() }
+}
+
+spec fn Work.successor(self) -> Int {
+  if @instruction.op.form == :branch and @is_fetched_as_taken { @instruction.k } else { @index + 1 }
+}
+
+spec fn Work.has_gone_the_other_way(self) -> Bool {
+  @instruction.op.form == :branch
+    and not @is_waiting
+    and not @is_running
+    and (@outcome.value != 0) != @is_fetched_as_taken
+}
+
+spec fn Core.has_resolved_branches(self) -> Bool {
+  every id in @window.oldest..@window.next { not @work(id).is_mispredicted or @work(id).mask != 0 }
 }
 
 // A result's mask is its own guess, and the guesses of its operands and of the store that fed it.

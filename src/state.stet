@@ -21,6 +21,8 @@ pub type State {
 pub data Outcome { value: u32 = 0, address: u32 = 0, fault: Fault? = none }
 
 pub fn State.new(program: Program) -> State {
+  claim meaning.start(program).matches(result)
+
   var memory = List.filled(program.memory_size, u8(0))
   memory[..program.image.size].copy_from(program.image)
   State { registers: [0; register_count], memory, output: [], instruction_count: 0, ending: none }
@@ -42,23 +44,7 @@ pub inline fn State.commit(edit self, index: Int, instruction: Instruction, outc
     identical(self, State { ..old self, ending: :faulted(fault, index) })
   }
 
-  claim @memory.size == old @memory.size
-  claim if outcome.fault is none {
-    every register in 0..register_count {
-      @registers[register]
-        == if register == instruction.d and register != 0 {
-          outcome.value
-        } else {
-          (old @registers)[register]
-        }
-    }
-  }
-
-  claim if outcome.fault is none {
-    every at in 0..@memory.size {
-      @memory[at] == meaning.byte_after(old @memory, instruction.op, outcome, at)
-    }
-  }
+  claim @is_after(old self, index, instruction, outcome)
 
   if outcome.fault is some(fault) {
     @ending = :faulted(fault, index)
@@ -74,4 +60,28 @@ pub inline fn State.commit(edit self, index: Int, instruction: Instruction, outc
     :store_word => @memory.store_le32(outcome.address, outcome.value)
     else => {}
   }
+}
+
+pub spec fn State.is_after(
+  self,
+  earlier: State,
+  index: Int,
+  instruction: Instruction,
+  outcome: Outcome,
+) -> Bool {
+  Instruction { op, d, .. } = instruction
+  if outcome.fault is some(fault) {
+    return self == State { ..earlier, ending: :faulted(fault, index) }
+  }
+
+  @instruction_count == earlier.instruction_count + 1
+    and @ending == (if op == :halt { some(Ending.halted) } else { earlier.ending })
+    and @output == (if op == :output { earlier.output + [outcome.value] } else { earlier.output })
+    and (every each in 0..register_count {
+      @registers[each] == if each == d and d != 0 { outcome.value } else { earlier.registers[each] }
+    })
+    and @memory.size == earlier.memory.size
+    and every at in 0..@memory.size {
+      @memory[at] == meaning.byte_after(earlier.memory, op, outcome, at)
+    }
 }

@@ -11,6 +11,11 @@ proof fn intersection(a: Slots, b: Slots, at: Int) {
   claim has_slot(a & b, at) == (has_slot(a, at) and has_slot(b, at))
 }
 
+proof fn toggled(a: Slots, b: Slots, at: Int) {
+  about has_slot(a ^ b, at)
+  claim has_slot(a ^ b, at) == (has_slot(a, at) != has_slot(b, at))
+}
+
 proof fn complement(slots: Slots, at: Int) {
   about has_slot(~slots, at)
   claim has_slot(~slots, at) == (0 <= at < slot_count and not has_slot(slots, at))

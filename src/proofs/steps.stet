@@ -1,13 +1,20 @@
 // Each kind of step keeps the machine sound. A lemma takes the machine before and after the step.
 part of machine
 
-spec fn Core.differs_only_at(self, earlier: Core, id: Int) -> Bool {
-  @state == earlier.state
+spec fn Core.has_committed_as(self, earlier: Core) -> Bool {
+  @program == earlier.program
+    and @limit == earlier.limit
+    and @state == earlier.state
     and @window.oldest == earlier.window.oldest
+}
+
+spec fn Core.differs_only_at(self, earlier: Core, id: Int) -> Bool {
+  @has_committed_as(earlier)
     and agree(@window.waiting, earlier.window.waiting, id)
     and agree(@window.usable, earlier.window.usable, id)
     and agree(@running, earlier.running, id)
     and agree(@mispredicted, earlier.mispredicted, id)
+    and agree(@fetched_as_taken, earlier.fetched_as_taken, id)
     and agree(@unplaced, earlier.unplaced, id)
     and every slot in 0..slot_count { slot == place(id) or @stores_the_same(earlier, slot) }
 }
@@ -54,7 +61,7 @@ proof fn one_changed(earlier: Core, later: Core, id: Int) {
   spec now = later.work(id)
   spec oldest = earlier.window.oldest
 
-  require earlier.is_sound(), later.window.oldest == oldest, later.state == earlier.state
+  require earlier.is_sound(), later.window.oldest == oldest, later.has_committed_as(earlier)
   require oldest <= id <= earlier.window.next, later.window.next == max(earlier.window.next, id + 1)
   require every other in oldest..oldest + slot_count {
     other == id or later.work(other) == earlier.work(other)
@@ -66,6 +73,11 @@ proof fn one_changed(earlier: Core, later: Core, id: Int) {
   }
 
   require if id < earlier.window.next { now.has_footprint_of(was) }
+  require if id == later.window.next - 1 {
+    later.fetch_index == now.successor()
+  } else {
+    later.fetch_index == earlier.fetch_index and now.successor() == was.successor()
+  }
 
   claim later.is_sound()
 
@@ -97,7 +109,9 @@ proof fn load_is_undisturbed(earlier: Core, later: Core, id: Int) {
   spec now = later.work(id)
   spec oldest = earlier.window.oldest
 
-  require earlier.has_current_load(id), later.state == earlier.state, later.window.oldest == oldest
+  require earlier.has_current_load(id),
+    later.has_committed_as(earlier),
+    later.window.oldest == oldest
   require now.instruction == was.instruction,
     now.feeder == was.feeder,
     later.a_of(id) == earlier.a_of(id)
@@ -117,6 +131,7 @@ proof fn load_is_undisturbed(earlier: Core, later: Core, id: Int) {
 spec fn Core.is_step_of(self, earlier: Core, id: Int) -> Bool {
   earlier.window.oldest <= id < earlier.window.next
     and @window.next == earlier.window.next
+    and @fetch_index == earlier.fetch_index
     and @differs_only_at(earlier, id)
 }
 
@@ -127,6 +142,8 @@ proof fn fetched_one(earlier: Core, later: Core) {
   require earlier.is_sound(), later.window.next == id + 1, later.differs_only_at(earlier, id)
   require now.is_waiting, now == now.without_result(), now.a_producer < id, now.b_producer < id
   require now.is_unplaced == (now.instruction.op.form == :store)
+  require now.index == earlier.fetch_index, later.fetch_index == now.successor()
+  require now.instruction == meaning.instruction_at(earlier.program, now.index)
 
   claim later.is_sound()
 
@@ -229,7 +246,7 @@ proof fn moved_on(earlier: Core, later: Core, id: Int) {
     ..was,
     is_running: now.is_running,
     is_usable: was.is_usable or now.is_usable,
-    is_mispredicted: now.is_mispredicted,
+    is_mispredicted: now.has_gone_the_other_way(),
   }
 
   claim later.is_sound()
@@ -237,6 +254,26 @@ proof fn moved_on(earlier: Core, later: Core, id: Int) {
   earlier.look_at(id)
   others_are_alike(earlier, later, id)
   if earlier.has_started_load(id) { load_is_undisturbed(earlier, later, id) }
+  one_changed(earlier, later, id)
+}
+
+// The youngest instruction is a mispredicted branch, and fetch now goes its way.
+proof fn turned(earlier: Core, later: Core, id: Int) {
+  spec was = earlier.work(id)
+
+  require earlier.is_sound(), earlier.window.oldest <= id, was.is_mispredicted
+  require earlier.window.next == id + 1,
+    later.window.next == id + 1,
+    later.differs_only_at(earlier, id)
+  require later.work(id)
+    == Work { ..was, is_mispredicted: false, is_fetched_as_taken: was.outcome.value != 0 }
+  require later.fetch_index == later.work(id).successor()
+
+  claim later.is_sound()
+  claim every other in earlier.window.oldest..id { later.work(other) == earlier.work(other) }
+
+  earlier.look_at(id)
+  others_are_alike(earlier, later, id)
   one_changed(earlier, later, id)
 }
 
@@ -307,7 +344,8 @@ proof fn guess_ended(earlier: Core, later: Core, load: Int) {
 
   require earlier.is_sound(), earlier.has_started(load)
   require earlier.work(load).outcome.value == earlier.work(load).reply
-  require later.window == earlier.window, later.state == earlier.state
+  require later.fetch_index == earlier.fetch_index
+  require later.window == earlier.window, later.has_committed_as(earlier)
   require every id in earlier.window.oldest..earlier.window.oldest + slot_count {
     was = earlier.work(id)
     later.work(id) == Work { ..was, mask: was.mask & ~bit, own_guess: was.own_guess & ~bit }
@@ -341,7 +379,7 @@ proof fn union_clears(own: Mask, a: Mask, b: Mask, c: Mask, bit: Mask) {
 proof fn users_restarted(earlier: Core, later: Core, load: Int) {
   require earlier.is_sound(), earlier.has_started(load), earlier.work(load).own_guess != 0
   require later.window.oldest == earlier.window.oldest, later.window.next == earlier.window.next
-  require later.state == earlier.state
+  require later.has_committed_as(earlier), later.fetch_index == earlier.fetch_index
   require every id in earlier.window.oldest..earlier.window.oldest + slot_count {
     later.work(id) == earlier.repaired(id, load)
   }
@@ -400,7 +438,8 @@ spec fn Core.is_spared(self, id: Int, load: Int) -> Bool {
 proof fn younger_discarded(earlier: Core, later: Core, last: Int) {
   require earlier.is_sound(), earlier.window.oldest <= last < earlier.window.next
   require later.window.oldest == earlier.window.oldest, later.window.next == last + 1
-  require later.state == earlier.state
+  require later.fetch_index == earlier.work(last).successor()
+  require later.has_committed_as(earlier)
   require every id in earlier.window.oldest..earlier.window.oldest + slot_count {
     if id <= last { later.work(id) == earlier.work(id) } else { later.work(id).is_vacant() }
   }
@@ -424,6 +463,10 @@ proof fn oldest_committed(earlier: Core, later: Core) {
   require every id in oldest + 1..oldest + slot_count { later.work(id) == earlier.work(id) }
   require later.work(oldest + slot_count).is_vacant()
   require later.has_memory_after(earlier)
+  require later.program == earlier.program,
+    later.fetch_index == earlier.fetch_index,
+    later.is_up_to_date()
+  require later.index_at(oldest + 1) == earlier.work(oldest).successor()
   require every register in 0..register_count {
     later.state.registers[register]
       == if register == earlier.work(oldest).instruction.d and register != 0 {
@@ -471,6 +514,26 @@ proof fn load_survives_commit(earlier: Core, later: Core, id: Int) {
   cases work.feeder < oldest, work.feeder == oldest, meaning.size_of(work.instruction.op) == 1
 }
 
+// Committing the oldest instruction is the plain run's next step.
+proof fn takes_plain_step(earlier: Core, state: State) {
+  spec id = earlier.window.oldest
+  spec oldest = earlier.work(id)
+  spec plain = meaning.run(earlier.program, id + 1)
+
+  require earlier.is_sound(), earlier.has_started(id), earlier.state.ending is none
+  require oldest.mask == 0, not oldest.is_running, not oldest.is_mispredicted
+  require state.is_after(earlier.state, oldest.index, oldest.instruction, oldest.outcome)
+
+  claim plain.matches(state)
+  claim if oldest.outcome.fault is none { plain.index == oldest.successor() }
+
+  earlier.look_at(id)
+  earlier.oldest_is_right()
+  unfold meaning.run(earlier.program, id + 1)
+  prove plain == meaning.step(meaning.run(earlier.program, id), oldest.instruction)
+  cases oldest.outcome.fault is none
+}
+
 // An instruction that rests on no guess, and has nothing older, has the outcome of the permanent
 // state.
 proof fn Core.oldest_is_right(self) {
@@ -511,6 +574,7 @@ spec fn Core.id_in(self, slot: Int) -> Int { @window.oldest + place(slot - @wind
 proof fn Core.look_at(self, id: Int) {
   require @is_sound(), @window.oldest <= id < @window.oldest + slot_count
   claim if id < @window.next { @is_sound_at(id) } else { @work(id).is_vacant() }
+  claim @is_up_to_date() and @fetch_index == @index_at(@window.next)
 
   unfold @is_sound()
 }
