@@ -37,17 +37,32 @@ inline fn Machine.try_guess(edit self, id: Id, reply: Reply) -> Bool {
 inline fn Machine.advance_guess(edit self, id: Id) {
   spec earlier = (old self).core()
   spec guess = earlier.work(id)
+  spec is_answered = old @now >= (old @replies)[place(id)].arrives_at
+  spec is_refuted = is_answered and guess.outcome.value != guess.reply
   proved require earlier.is_sound(),
     earlier.has_started(id),
     guess.own_guess != 0,
     not guess.is_running
   claim @core().is_sound()
 
-  // A wrong guess's bit is freed only once all that used it has been restarted or discarded.
-  claim if @core().work(id).own_guess == 0 and guess.outcome.value != guess.reply {
-    every user in earlier.window.oldest..earlier.window.next {
-      if earlier.has_used(user, id) { not @core().has_started(user) }
+  // A wrong guess's bit is freed only once all that rests on it has been restarted or discarded.
+  claim (@core().work(id).own_guess == 0) == is_answered
+  claim every other in earlier.window.oldest..earlier.window.next {
+    if is_refuted and earlier.rests_on(other, id) { not @core().has_started(other) }
+  }
+
+  // A right guess undoes nothing, and selective repair undoes nothing else.
+  claim if not is_refuted or @policy.repair == :selective {
+    @window.next == old @window.next and every other in earlier.window.oldest..earlier.window.next {
+      (is_refuted and earlier.rests_on(other, id))
+        or @core().has_started(other) == earlier.has_started(other)
     }
+  }
+
+  prove every other in @window.oldest..@window.next {
+    earlier.rests_on(other, id) == earlier.has_used(other, id)
+  } by {
+    earlier.masks_are_truthful(other, id)
   }
 
   proof earlier.look_at(id)
@@ -71,6 +86,7 @@ inline fn Machine.confirm(edit self, load: Id) {
   proved require earlier.is_sound(), earlier.has_started(load)
   proved require earlier.work(load).outcome.value == earlier.work(load).reply
   claim @core().is_sound() and @window == old @window
+  claim @core().work(load).own_guess == 0
 
   @guesses.end(slot_of(load))
   spec bit = earlier.work(load).own_guess

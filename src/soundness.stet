@@ -185,6 +185,7 @@ spec fn Core.has_current_outcome(self, id: Int) -> Bool {
   if work.is_waiting { return true }
   if form == :load { return @has_current_load(id) }
   work.own_guess == 0
+    and work.feeder < @window.oldest
     and work.outcome == meaning.computed(work.instruction, @a_of(id), @b_of(id), @state.memory.size)
 }
 
@@ -209,7 +210,7 @@ spec fn Core.has_current_load(self, id: Int) -> Bool {
 spec fn Core.is_right_load(self, id: Int, work: Work) -> Bool {
   (op, at, feeder) = (work.instruction.op, @address_of(id), work.feeder)
   if meaning.fault_of(op, at, @state.memory.size) is some(fault) {
-    return work.outcome == Outcome { fault } and work.own_guess == 0
+    return work.outcome == Outcome { fault } and work.own_guess == 0 and feeder < @window.oldest
   }
 
   work.outcome == Outcome { value: work.outcome.value }
@@ -252,6 +253,23 @@ spec fn Core.follows_placed_stores(self, id: Int) -> Bool {
 
 spec fn Core.has_used(self, id: Int, load: Int) -> Bool {
   id != load and @work(id).mask & @work(load).own_guess != 0
+}
+
+// Whether an instruction has started on a load's value, or on one that was worked out from it,
+// through registers or memory. This looks at no mask.
+spec fn Core.rests_on(self, id: Int, load: Int) -> Bool {
+  opaque
+
+  decreases max(id - load, 0)
+
+  if id <= load or not @has_started(id) { return false }
+  Work { a_producer, b_producer, feeder, .. } = @work(id)
+  a_producer == load
+    or b_producer == load
+    or feeder == load
+    or (a_producer < id and @rests_on(a_producer, load))
+    or (b_producer < id and @rests_on(b_producer, load))
+    or (feeder < id and @rests_on(feeder, load))
 }
 
 // What an instruction should be like once a load's wrong guess has been repaired.

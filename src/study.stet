@@ -3,6 +3,7 @@
 import parallel
 import ./design { Design }
 import ./machine { Policy, Repair, Run, Tally }
+import ./meaning
 import ./program { Program }
 
 // `gained` is how many more cycles the run takes if this load is never guessed.
@@ -14,6 +15,8 @@ pub data Trial { repair: Repair, cycles: Int, loads: List<Load> }
 pub data Study { baseline: Run, trials: List<Trial> }
 
 pub fn Study.of(program: Program, design: Design, limit: Int?) -> Study {
+  claim meaning.run(program, limit else Int.max_value()).matches(result.baseline.state)
+
   baseline = machine.run(program, design, Policy {}, limit)
   setup = Setup { program, design, limit, baseline }
   trials = parallel.map(Repair.all, repair => setup.trial(repair))

@@ -164,6 +164,7 @@ spec fn Core.has_executed(self, earlier: Core, id: Int) -> Bool {
       earlier.is_right_load(id, @work(id))
     } else {
       own_guess == 0
+        and feeder < @window.oldest
         and outcome
           == meaning.computed(instruction, earlier.a_of(id), earlier.b_of(id), @state.memory.size)
     }
@@ -327,6 +328,39 @@ proof fn Core.guess_flows_forward(self, load: Int, id: Int) {
         @mask_of(work.b_producer),
         @work(load).own_guess,
         @mask_of(load),
+      )
+    }
+  }
+}
+
+// The masks find just the instructions that really rest on a guess.
+proof fn Core.masks_are_truthful(self, id: Int, load: Int) {
+  require @is_sound(), @has_started(load), @work(load).own_guess != 0, id < @window.next
+  decreases max(id - @window.oldest + 1, 0)
+  claim @rests_on(id, load) == (id >= @window.oldest and @has_used(id, load))
+
+  unfold @rests_on(id, load)
+  @guess_flows_forward(load, id)
+  if id > load {
+    work = @work(id)
+    @look_at(id)
+    prove work.own_guess & @work(load).own_guess == 0
+        and @mask_of(load) & @work(load).own_guess != 0 by {
+      unfold @work(id)
+      unfold @work(load)
+    }
+
+    if not work.is_waiting {
+      @masks_are_truthful(work.a_producer, load)
+      @masks_are_truthful(work.b_producer, load)
+      @masks_are_truthful(work.feeder, load)
+      union_flows(
+        work.own_guess,
+        @mask_of(work.feeder),
+        @mask_of(work.a_producer),
+        @mask_of(work.b_producer),
+        @work(load).own_guess,
+        0,
       )
     }
   }
