@@ -2,7 +2,7 @@ import random
 import ./assembler { assemble }
 import ./interpreter { Finish, interpret }
 import ./plain_machine { time_plainly }
-import ./samples { extreme_design, random_design, random_program, roomy_program }
+import ./samples { extreme_design, random_design, random_program, roomy_program, wild_program }
 
 const policies = [Policy {}, Policy { repair: :selective }, Policy { repair: :discard }]
 
@@ -46,6 +46,15 @@ test "a machine with extreme dimensions is the plain one too" (seed: u32) {
   var rng = random.new(seed)
   (sample, design) = (roomy_program(edit rng), extreme_design(edit rng))
   expect_plain_run(sample, design, 200)
+}
+
+// The proofs say nothing of a run that stalls or panics, or of its timing.
+test "code of any shape runs to its end, in the plain machine's time" (seed: u32) {
+  var rng = random.new(seed)
+  for _ in 0..5 {
+    (sample, design) = (wild_program(edit rng), random_design(edit rng))
+    expect_plain_run(sample, design, 100)
+  }
 }
 
 fn cycles_of(source: Str) -> Int {

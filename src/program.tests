@@ -19,6 +19,14 @@ test "a damaged file is refused" {
   expect Program.decode(file(0, 1, [16, 0, 0, 0, 2, 0, 0, 0])) fails :bad_target(0)
 }
 
+test "each kind of damage has its own message" {
+  expect "{Damaged.not_a_program}" == "this isn't a byte program (assemble a source file first)"
+  expect "{Damaged.memory_too_large}" == "the program asks for more than 16777216 bytes of memory"
+  expect "{Damaged.image_too_large}" == "the program's data doesn't fit in its memory"
+  expect "{Damaged.bad_instruction(3)}" == "instruction 3 isn't valid"
+  expect "{Damaged.bad_target(4)}" == "instruction 4 branches outside the program"
+}
+
 test "each limit itself is allowed" {
   expect Program.decode(file(max_memory_size, 0, [])) succeeds
   expect Program.decode(file(2, 0, [1, 2])) succeeds

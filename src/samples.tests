@@ -58,6 +58,28 @@ pub fn roomy_program(edit rng: random.Rng) -> Program {
   Program { code: random_loop(edit rng, chase), memory_size: image.size, image }
 }
 
+// Any valid code at all: it may halt anywhere, branch anywhere, and run off its end. Its numbers
+// are mostly small, so that it gets past a few loads.
+pub fn wild_program(edit rng: random.Rng) -> Program {
+  size = rng.below(24)
+  code = List.filled_by(size, _ => {
+    op = if rng.chance(0.3) { Op.load_word } else { pick(edit rng, Op.all) }
+    (d, a, b) = (u8(rng.below(16)), u8(rng.below(16)), u8(rng.below(16)))
+    k = u32(if rng.chance(0.05) { rng.below(1 << 32) } else { 4 * rng.below(64) })
+    match op.form {
+      :halt => Instruction { op }
+      :output => Instruction { op, a }
+      :arithmetic => Instruction { op, d, a, b, k }
+      :load => Instruction { op, d, a, k }
+      :store => Instruction { op, a, b, k }
+      :branch => Instruction { op, a, b, k: u32(rng.below(size + 1)) }
+    }
+  })
+
+  image = random_words(edit rng, 512, 64, is_constant: false, noise: 0.1)
+  Program { code, memory_size: image.size + rng.below(600), image }
+}
+
 fn random_words(
   edit rng: random.Rng,
   size: Int,

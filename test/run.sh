@@ -39,6 +39,10 @@ expect_exit 0 "$PROGRAM" assemble fault.s -o fault.bin
 expect_exit 1 "$PROGRAM" run fault.bin
 expect_text out 'division by zero'
 
+# A report that's lost mustn't look like one that was printed.
+expect_exit 3 sh -c '"$PROGRAM" run list.bin > /dev/full'
+expect_text err 'output was lost'
+
 expect_exit 2 "$PROGRAM" run fault.s
 expect_text err "isn't a byte program"
 
