@@ -1,6 +1,6 @@
 // The processor. It fetches along predicted branches, starts instructions as their operands come,
 // oldest first, and commits them in program order.
-part guessing, loading, soundness, proofs/steps
+part guessing, loading, soundness, changes, proofs/steps, proofs/masks, proofs/commits
 
 import ./cache { Cache }
 import ./design { Delay, Design, hit_cycles }
@@ -236,6 +236,7 @@ inline fn Machine.try_start(edit self, id: Id) -> Bool {
   true
 }
 
+// Sets an instruction running, with the guesses of its operands.
 inline fn Machine.launch(edit self, id: Id, cycles: Delay) {
   spec earlier = (old self).core()
   spec was = earlier.work(id)
@@ -403,6 +404,7 @@ inline fn Machine.resolve_branches(edit self) {
   }
 }
 
+// Discards the wrong path after a mispredicted branch, and fetches the right one.
 inline fn Machine.turn_around(edit self, branch: Id) {
   spec earlier = (old self).core()
   proved require earlier.is_sound(),

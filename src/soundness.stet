@@ -251,6 +251,7 @@ spec fn Core.follows_placed_stores(self, id: Int) -> Bool {
   every other in @window.oldest..id { not has(@unplaced, other) }
 }
 
+// Whether an instruction's mask has another load's guess.
 spec fn Core.has_used(self, id: Int, load: Int) -> Bool {
   id != load and @work(id).mask & @work(load).own_guess != 0
 }

@@ -62,6 +62,7 @@ pub inline fn State.commit(edit self, index: Int, instruction: Instruction, outc
   }
 }
 
+// Whether this is the earlier state with just that outcome applied.
 pub spec fn State.is_after(
   self,
   earlier: State,

@@ -21,6 +21,7 @@ const long_committed: Id = -1
 pub inline fn slot_of(id: Id) -> Slot { id & (slot_count - 1) }
 pub inline fn only(id: Id) -> Slots { u64(1) << slot_of(id) }
 
+// This is `slot_of` for proofs, whose ids have no limit.
 pub spec fn place(id: Int) -> Int { id & 63 }
 
 pub spec fn has(slots: Slots, id: Int) -> Bool { has_slot(slots, place(id)) }

@@ -1,0 +1,116 @@
+// Committing the oldest instruction takes the plain run's next step, and keeps the machine sound.
+part of machine
+
+// An instruction that rests on no guess, and has nothing older, has the outcome of the permanent
+// state.
+proof fn Core.oldest_is_right(self) {
+  spec oldest = @work(@window.oldest)
+
+  require @is_sound(), @has_started(@window.oldest), oldest.mask == 0
+
+  claim oldest.outcome == meaning.outcome_of(oldest.instruction, @state.registers, @state.memory)
+
+  @look_at(@window.oldest)
+  unfold @has_current_load(@window.oldest)
+}
+
+// Committing the oldest instruction is the plain run's next step.
+proof fn takes_plain_step(earlier: Core, state: State) {
+  spec id = earlier.window.oldest
+  spec oldest = earlier.work(id)
+  spec plain = meaning.run(earlier.program, id + 1)
+
+  require earlier.is_sound(), earlier.has_started(id), earlier.state.ending is none
+  require oldest.mask == 0, not oldest.is_running, not oldest.is_mispredicted
+  require state.is_after(earlier.state, oldest.index, oldest.instruction, oldest.outcome)
+
+  claim plain.matches(state)
+  claim if oldest.outcome.fault is none { plain.index == oldest.successor() }
+
+  earlier.look_at(id)
+  earlier.oldest_is_right()
+  unfold meaning.run(earlier.program, id + 1)
+  prove plain == meaning.step(meaning.run(earlier.program, id), oldest.instruction)
+  cases oldest.outcome.fault is none
+}
+
+// The oldest instruction is committed.
+proof fn oldest_committed(earlier: Core, later: Core) {
+  spec oldest = earlier.window.oldest
+
+  require earlier.is_sound(), earlier.has_started(oldest), earlier.work(oldest).mask == 0
+  require later.window.oldest == oldest + 1, later.window.next == earlier.window.next
+  require every id in oldest + 1..oldest + slot_count { later.work(id) == earlier.work(id) }
+  require later.work(oldest + slot_count).is_vacant()
+  require later.has_memory_after(earlier)
+  require later.program == earlier.program,
+    later.fetch_index == earlier.fetch_index,
+    later.is_up_to_date()
+  require later.index_at(oldest + 1) == earlier.work(oldest).successor()
+  require every register in 0..register_count {
+    later.state.registers[register]
+      == if register == earlier.work(oldest).instruction.d and register != 0 {
+        earlier.work(oldest).outcome.value
+      } else {
+        earlier.state.registers[register]
+      }
+  }
+
+  claim later.is_sound()
+
+  unfold earlier.is_sound()
+  unfold later.is_sound()
+  prove every id in later.window.oldest..later.window.next { later.is_sound_at(id) } by {
+    prove earlier.is_sound_at(id)
+    earlier.reads_from_oldest(id)
+    prove later.a_of(id) == earlier.a_of(id) and later.b_of(id) == earlier.b_of(id)
+    if earlier.has_started_load(id) { load_survives_commit(earlier, later, id) }
+  }
+}
+
+spec fn Core.has_memory_after(self, earlier: Core) -> Bool {
+  Work { instruction, outcome, .. } = earlier.work(earlier.window.oldest)
+  @state.memory.size == earlier.state.memory.size and every at in 0..@state.memory.size {
+    @state.memory[at] == meaning.byte_after(earlier.state.memory, instruction.op, outcome, at)
+  }
+}
+
+// If its feeder is committed, memory now has its bytes. Any other store leaves them alone.
+proof fn load_survives_commit(earlier: Core, later: Core, id: Int) {
+  spec oldest = earlier.window.oldest
+
+  require earlier.has_current_load(id), oldest < id, later.window.oldest == oldest + 1
+  require later.has_memory_after(earlier),
+    later.a_of(id) == earlier.a_of(id),
+    earlier.work(id).feeder < id
+  require every other in oldest + 1..id + 1 { later.work(other) == earlier.work(other) }
+
+  claim later.has_current_load(id)
+
+  unfold earlier.has_current_load(id)
+  unfold later.has_current_load(id)
+  spec work = earlier.work(id)
+  prove later.work(id) == work
+  cases work.feeder < oldest, work.feeder == oldest, meaning.size_of(work.instruction.op) == 1
+}
+
+// An operand that comes from the oldest instruction is in the register that it writes, and one
+// that's already committed isn't.
+proof fn Core.reads_from_oldest(self, id: Int) {
+  spec oldest = @window.oldest
+  spec written = @work(oldest).instruction.d
+  spec work = @work(id)
+
+  require oldest < id < @window.next
+
+  claim if work.a_producer <= oldest {
+    (work.a_producer == oldest) == (work.instruction.a == written and written != 0)
+  }
+
+  claim if work.b_producer <= oldest {
+    (work.b_producer == oldest) == (work.instruction.b == written and written != 0)
+  }
+
+  unfold @work(oldest)
+  unfold @work(id)
+}
