@@ -117,7 +117,6 @@ pub fn Guesses.forget(edit self, slots: Slots) {
     }
 
     slot = pop_slot(edit remaining)
-    prove @own[slot] == (old @own)[slot] and has(slots, slot)
     prove if (old self).is_self_contained(slots) {
       every each in 0..slot_count { has(slots, each) or @masks[each] & @own[slot] == 0 }
     }

@@ -25,11 +25,6 @@ inline fn Machine.try_guess(edit self, id: Id, reply: Reply) -> Bool {
   @replies[slot_of(id)] = reply
   @guesses.begin(slot_of(id))
   @tallies[index].guesses += 1
-  proof {
-    unfold earlier.work(id)
-    unfold @core().work(id)
-  }
-
   true
 }
 
@@ -95,12 +90,8 @@ inline fn Machine.confirm(edit self, load: Id) {
     @core().work(id) == Work { ..was, mask: was.mask & ~bit, own_guess: was.own_guess & ~bit }
       and (id == load or @core().work(id).own_guess == was.own_guess)
   } by {
-    unfold @core().work(id)
-    unfold earlier.work(id)
-    unfold earlier.work(load)
     prove id == load or earlier.work(id).own_guess & bit == 0
     union_clears(earlier.work(id).own_guess, 0, 0, 0, bit)
-    cases id == load
   }
 
   proof guess_ended(earlier, @core(), load)
@@ -134,12 +125,7 @@ fn Machine.repair(edit self, load: Id) {
 
   @histories[index].lose_confidence()
 
-  prove @core() == earlier
-  proof {
-    earlier.look_at(load)
-    unfold earlier.work(load)
-  }
-
+  proof earlier.look_at(load)
   proof earlier.users_are_self_contained(load, users)
   @window.set_outcome(load, Outcome { value: @replies[slot_of(load)].value })
   @timers.set(load, @now, @design.repair_cycles)
@@ -155,9 +141,7 @@ fn Machine.repair(edit self, load: Id) {
       }
   } by {
     unfold withdrawn.work(id)
-    unfold earlier.work(id)
     prove (place(id) == place(load)) == (id == load)
-    cases has(users, id), id == load
   }
 
   @cancel(users)

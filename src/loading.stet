@@ -8,8 +8,6 @@ inline fn Machine.place_stores(edit self) {
   claim @core().is_sound()
 
   while @window.oldest_of(@unplaced) is some(id) {
-    invariant @core().is_sound()
-
     spec earlier = @core()
     proof earlier.look_at(id)
     entry = @window.entries[slot_of(id)]
@@ -59,7 +57,7 @@ inline fn Machine.store_feeding(self, load: Id, access: Access) -> Id? {
       if @core().work(other).overlaps(access.address, access.size()) { has(stores, other) }
     }
 
-    proof { unfold @core().work(store) }
+    proof unfold @core().work(store)
     if access.overlaps(@stored_by(store)) { return store }
     stores &= ~only(store)
   }
@@ -95,28 +93,18 @@ inline fn Machine.execute_load(edit self, id: Id, access: Access) -> Delay? {
     return 1
   }
 
-  prove every other in @window.oldest..id { not earlier.work(other).is_unplaced } by {
-    unfold earlier.work(other)
-  }
+  prove every other in @window.oldest..id { not earlier.work(other).is_unplaced }
 
   if @store_feeding(id, access) is some(store) {
     if not @window.has_value(store) { return none }
     value = try access.read_from(@stored_by(store), @window.entries[slot_of(store)].outcome.value)
-    proof { unfold earlier.work(store) }
-    prove earlier.work(store).instruction.op.form == :store
-    prove @stored_by(store)
-      == Access.by(earlier.work(store).instruction.op, earlier.work(store).outcome.address)
     prove access.size() == meaning.size_of(op)
       and @stored_by(store).size() == meaning.size_of(earlier.work(store).instruction.op)
-    prove earlier.has_value(store) and earlier.work(store).covers(access.address, access.size())
-    prove value == earlier.value_fed(store, op, access.address)
     @record(id, Outcome { value }, store)
-    prove earlier.is_right_load(id, @core().work(id))
     return hit_cycles
   }
 
   value = @state.read(access)
-  prove value == earlier.value_fed(no_feeder, op, access.address)
   @record(id, Outcome { value }, no_feeder)
   prove earlier.is_right_load(id, @core().work(id))
   spec recorded = @core()

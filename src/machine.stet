@@ -92,10 +92,7 @@ pub fn run(program: Program, design: Design, policy: Policy, limit: Int?) -> Run
     tallies: List.filled(program.code.size, Tally {}),
   }
 
-  prove machine.core().is_sound() by {
-    unfold machine.core().is_sound()
-    unfold meaning.run(program, 0)
-  }
+  prove machine.core().is_sound()
 
   while not machine.has_ended() {
     invariant machine.core().is_up_to_date()
@@ -106,11 +103,6 @@ pub fn run(program: Program, design: Design, policy: Policy, limit: Int?) -> Run
 
   proof if machine.state.ending is not none and machine.window.oldest <= machine.limit {
     meaning.stays_ended(program, machine.window.oldest, machine.limit)
-  }
-
-  proof {
-    unfold meaning.run(program, machine.limit)
-    unfold meaning.run(program, 0)
   }
 
   Run { cycles: machine.now, state: take machine.state, tallies: take machine.tallies }
@@ -141,7 +133,6 @@ fn Machine.run_cycle(edit self) {
     @fetch()
   }
 
-  proof if @state.ending is none { @core().look_at(@window.oldest) }
   @now = if @is_active { @now + 1 } else { @next_event() }
 }
 
@@ -160,8 +151,6 @@ inline fn Machine.fetch(edit self) {
 
   if @now < @fetch_resumes_at { return }
   for _ in 0..min(@design.width, @design.window - @window.size()) {
-    invariant @core().is_sound()
-
     if @fetch_one() == :halt {
       @fetch_resumes_at = after_halt
       return
@@ -228,7 +217,6 @@ inline fn Machine.try_start(edit self, id: Id) -> Bool {
   claim @window.ready == if result { old @window.ready & ~only(id) } else { old @window.ready }
 
   spec earlier = @core()
-  proof earlier.look_at(id)
   cycles = @execute(id) else return false
   spec executed = @core()
   @launch(id, cycles)
@@ -252,8 +240,6 @@ inline fn Machine.launch(edit self, id: Id, cycles: Delay) {
   proof {
     unfold earlier.work(id)
     unfold @core().work(id)
-    unfold earlier.work(was.a_producer)
-    unfold earlier.work(was.b_producer)
   }
 }
 
@@ -337,11 +323,7 @@ inline fn Machine.record(edit self, id: Id, outcome: Outcome, feeder: Id) {
   @window.set_outcome(id, outcome)
   @feeders[slot_of(id)] = proof_only(feeder)
   @inherit_guesses(id, feeder)
-  proof {
-    unfold earlier.work(id)
-    unfold earlier.work(feeder)
-    unfold @core().work(id)
-  }
+  proof unfold earlier.work(feeder)
 }
 
 table cycles_for(op: Op) -> Delay {
@@ -392,10 +374,7 @@ inline fn Machine.resolve_branches(edit self) {
       }
     }
 
-    proof {
-      @core().look_at(id)
-      unfold @core().work(id)
-    }
+    proof @core().look_at(id)
 
     candidates &= ~only(id)
     if not @is_certain(id) { continue }
@@ -461,7 +440,6 @@ fn Machine.cancel(edit self, slots: Slots) {
       }
   } by {
     unfold @core().work(id)
-    unfold earlier.work(id)
     prove has(slots, id) == has(slots, place(id))
     prove has(@timers.running, id) == has(@timers.running, place(id))
     prove has(earlier.running, id) == has(earlier.running, place(id))
@@ -482,7 +460,6 @@ fn Machine.refetch_after(edit self, id: Id, index: Int) {
   discarded = @window.younger_than(id)
   proof earlier.younger_are_self_contained(id, discarded)
   @cancel(discarded)
-  spec canceled = @core()
   @unplaced &= ~discarded
   @window.discard_after(id)
   @fetch_index = index
@@ -495,10 +472,7 @@ fn Machine.refetch_after(edit self, id: Id, index: Int) {
     }
   } by {
     earlier.look_at(each)
-    unfold @core().work(each)
-    unfold canceled.work(each)
     prove has(@unplaced, each) == (has(earlier.unplaced, each) and not has(discarded, each))
-    cases each <= id, each < earlier.window.next
   }
 
   proof younger_discarded(
@@ -513,7 +487,6 @@ inline fn Machine.commit(edit self) {
   claim @core().is_up_to_date()
   claim @state.ending is not none or @core().is_sound()
 
-  proof @core().look_at(@window.oldest)
   for done in 0..min(@design.width, @window.size()) {
     invariant @state.ending is not none or @core().is_sound()
     invariant @core().is_up_to_date() and @core().has_resolved_branches()

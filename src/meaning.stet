@@ -77,11 +77,7 @@ pub proof fn stays_ended(program: Program, count: Int, more: Int) {
   decreases more - count
   claim run(program, more) == run(program, count)
 
-  if count < more {
-    stays_ended(program, count, more - 1)
-    unfold run(program, more)
-    unfold run(program, count)
-  }
+  if count < more { stays_ended(program, count, more - 1) }
 }
 
 // Returns none for a division by zero.

@@ -45,7 +45,6 @@ pub inline fn pop_slot(edit slots: Slots) -> Slot {
     has(slots, slot) == (has(old slots, slot) and slot != result)
   }
 
-  proof ends(slots)
   slot = slots.trailing_zeros()
   slots &= slots - 1
   slot
@@ -274,7 +273,6 @@ pub inline fn Window.remove_oldest(edit self) {
     has(@usable, kept) == has(old @usable, kept)
   }
 
-  prove not has(@ready, @oldest)
   @usable &= ~only(@oldest)
   @loads &= ~only(@oldest)
   @stores &= ~only(@oldest)
@@ -296,6 +294,8 @@ pub fn Window.discard_after(edit self, id: Id) {
   @stores &= ~discarded
   while @next > id + 1 {
     invariant id < @next <= old @next and @oldest == old @oldest and @entries == old @entries
+
+    // Each pass undoes one `add`, so the table is always right for what's left.
     invariant every register in 0..register_count {
       @is_last_writer(@latest_writer[register], register, @next)
     }

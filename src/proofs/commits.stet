@@ -30,8 +30,6 @@ proof fn takes_plain_step(earlier: Core, state: State) {
   earlier.look_at(id)
   earlier.oldest_is_right()
   unfold meaning.run(earlier.program, id + 1)
-  prove plain == meaning.step(meaning.run(earlier.program, id), oldest.instruction)
-  cases oldest.outcome.fault is none
 }
 
 // The oldest instruction is committed.
@@ -87,11 +85,8 @@ proof fn load_survives_commit(earlier: Core, later: Core, id: Int) {
 
   claim later.has_current_load(id)
 
-  unfold earlier.has_current_load(id)
-  unfold later.has_current_load(id)
   spec work = earlier.work(id)
   prove later.work(id) == work
-  cases work.feeder < oldest, work.feeder == oldest, meaning.size_of(work.instruction.op) == 1
 }
 
 // An operand that comes from the oldest instruction is in the register that it writes, and one
@@ -111,6 +106,5 @@ proof fn Core.reads_from_oldest(self, id: Int) {
     (work.b_producer == oldest) == (work.instruction.b == written and written != 0)
   }
 
-  unfold @work(oldest)
   unfold @work(id)
 }

@@ -10,14 +10,11 @@ proof fn Core.guess_flows_forward(self, load: Int, id: Int) {
   }
 
   if id >= @window.oldest and id != load {
-    unfold @is_sound()
     work = @work(id)
     prove @has_exact_mask(id)
-    prove work.own_guess & @work(load).own_guess == 0 by {
-      unfold @work(id)
-      unfold @work(load)
-    }
 
+    // The bit isn't this instruction's own, so it came from one of its sources.
+    prove work.own_guess & @work(load).own_guess == 0
     if not work.is_waiting {
       @guess_flows_forward(load, work.a_producer)
       @guess_flows_forward(load, work.b_producer)
@@ -77,9 +74,7 @@ proof fn Core.sources_are_spared(self, id: Int, load: Int) {
     @is_spared(work.a_producer, load),
     @is_spared(work.b_producer, load)
 
-  unfold @is_sound()
-  prove @has_exact_mask(id)
-  prove @mask_of(load) & @work(load).own_guess != 0 by { unfold @work(load) }
+  prove @mask_of(load) & @work(load).own_guess != 0
   @guess_flows_forward(load, work.feeder)
   @guess_flows_forward(load, work.a_producer)
   @guess_flows_forward(load, work.b_producer)
@@ -109,11 +104,9 @@ proof fn Core.guess_is_followed(self, load: window.Slot, user: window.Slot) {
   @look_at(@id_in(load))
   @look_at(@id_in(user))
   prove @work(@id_in(load)).own_guess == @guesses.own[load]
-      and @work(@id_in(load)).mask == masks[load] by {
-    unfold @work(@id_in(load))
-  }
+    and @work(@id_in(load)).mask == masks[load]
 
-  prove @work(@id_in(user)).mask == masks[user] by { unfold @work(@id_in(user)) }
+  prove @work(@id_in(user)).mask == masks[user]
   @guess_flows_forward(@id_in(load), @id_in(user))
 }
 

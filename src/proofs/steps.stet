@@ -6,8 +6,6 @@ proof fn Core.look_at(self, id: Int) {
   require @is_sound(), @window.oldest <= id < @window.oldest + slot_count
   claim if id < @window.next { @is_sound_at(id) } else { @work(id).is_vacant() }
   claim @is_up_to_date() and @fetch_index == @index_at(@window.next)
-
-  unfold @is_sound()
 }
 
 proof fn others_are_alike(earlier: Core, later: Core, id: Int) {
@@ -21,17 +19,10 @@ proof fn others_are_alike(earlier: Core, later: Core, id: Int) {
     earlier.is_by_slot(other)
     later.is_by_slot(other)
     prove place(other) != place(id)
-    unfold earlier.work(place(other))
-    unfold later.work(place(other))
   }
 }
 
-proof fn Core.is_by_slot(self, id: Int) {
-  claim @work(id) == @work(place(id))
-
-  unfold @work(id)
-  unfold @work(place(id))
-}
+proof fn Core.is_by_slot(self, id: Int) { claim @work(id) == @work(place(id)) }
 
 // One instruction changes, and takes back nothing that others may have used.
 proof fn one_changed(earlier: Core, later: Core, id: Int) {
@@ -101,9 +92,6 @@ proof fn load_is_undisturbed(earlier: Core, later: Core, id: Int) {
   require every other in oldest..id { later.work(other).has_footprint_of(earlier.work(other)) }
 
   claim later.has_current_load(id)
-
-  unfold earlier.has_current_load(id)
-  unfold later.has_current_load(id)
 }
 
 proof fn fetched_one(earlier: Core, later: Core) {
@@ -118,7 +106,6 @@ proof fn fetched_one(earlier: Core, later: Core) {
 
   claim later.is_sound()
 
-  earlier.look_at(id)
   others_are_alike(earlier, later, id)
   one_changed(earlier, later, id)
 }
