@@ -63,11 +63,11 @@ NOTES.md has the finer points of the timing.
 
 ## What's proved, and what's tested
 `stet prove` proves these, for every program and every machine:
-- **Guessing never changes what a program does.** With either repair or none, a run's output, registers, memory, instruction count and ending are those of running it one instruction at a time, as src/meaning.stet defines. So a fault that comes only from a wrong guess is never delivered, and a real one always is.
+- **Guessing never changes what a program does.** With either repair or none, a run that ends or reaches its limit has the output, registers, memory, instruction count and ending of running it one instruction at a time, as src/meaning.stet defines. So a fault that comes only from a wrong guess is never delivered, and a real one always is.
 - **No result becomes permanent while it depends on a guess.** Only an instruction whose mask is empty is committed. Its mask is exactly its own guess and the masks of its operands and of the store that fed it, and each operand comes from its register's last writer.
 - **Selective repair repeats just the work that used a wrong value,** directly or through other registers and memory. That work waits again, and its old values, guesses and faults can't be used or delivered. Other work goes on as it was, and a right guess undoes nothing. A wrong guess's bit is freed only after its repair.
 - **A load is guessed only if it's slow and has earned confidence.** Its cache line is missing or won't arrive in the time of a hit, and the last `--confidence` steps in its history have fitted one pattern since that history last lost confidence.
-- **No file can crash the reader of byte programs,** or keep it busy forever, and it refuses just the damaged ones. A valid instruction's bytes read back as that instruction.
+- **No file can crash the reader of byte programs,** or keep it busy forever, and it accepts a file exactly when its header, sizes and branch targets are right and its instructions decode. A valid instruction's bytes read back as that instruction.
 
 The proofs about a run stop there. They don't say that the machine never stalls or panics, that it ever guesses, or how long anything takes. src/soundness.stet has what each of its steps keeps true, and src/proofs/ has the lemmas.
 
@@ -75,6 +75,6 @@ The rest is only tested:
 - **Every cycle count and every number in the report.** On random programs, the cycles, the counts, each load's gain and the printed report are compared with those of a slow machine that has no masks, and follows the values that were really used. The cycles and counts are also compared on the default machine, on machines whose delays reach 1000 cycles, and on code of any shape.
 - That same comparison covers which lines the cache holds, which value is guessed, and that a load's history gets its committed values and loses confidence at a wrong guess.
 - That src/meaning.stet says what "Programs" does above. The machine's results are compared with a separate plain interpreter's.
-- The assembler, the command line, and that a file's instructions and data are the ones that get run, have examples of their own.
+- The assembler, the command line, that an invalid instruction doesn't decode, and that a file's instructions and data are the ones that get run, have examples of their own.
 
 At run time, each run that guesses is also checked, when it ends, to have the same output, registers, memory and ending as the run that doesn't.
