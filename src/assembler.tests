@@ -69,3 +69,7 @@ test mistake_in {
   ".memory 16777217"        => (1, :memory_too_large)
   ".words 1, 0\n.memory 4"  => (1, :data_out_of_range)
 }
+
+test "a comment ends at a lone carriage return" {
+  expect assemble("; Prints a zero.\rout r1\rhalt\r").listing() == "0: out r1\n1: halt\n"
+}
