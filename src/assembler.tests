@@ -73,3 +73,29 @@ test mistake_in {
 test "a comment ends at a lone carriage return" {
   expect assemble("; Prints a zero.\rout r1\rhalt\r").listing() == "0: out r1\n1: halt\n"
 }
+
+table LineEnding | text: Str {
+  lf             | "\n"
+  cr_lf          | "\r\n"
+  cr             | "\r"
+}
+
+type Comment = Text where not it.has('\n') and not it.has('\r')
+type SourceLine { printed: Register?, has_label: Bool, comment: Comment?, ending: LineEnding }
+
+test "no line is lost or miscounted, whatever its comment and ending" (lines: List<SourceLine>) {
+  var source = "", expected = List<Instruction>()
+  for index, line in lines {
+    source.add(if line.has_label { "line{index}:" } else { " " })
+    if line.printed is some(a) {
+      source.add("out r{a}")
+      expected.push(Instruction { op: :output, a })
+    }
+
+    if line.comment is some(comment) { source.add(";{comment}") }
+    source.add(line.ending.text)
+  }
+
+  expect assemble(source).code == expected
+  expect mistake_in("{source}jump") == (lines.size + 1, :unknown_word)
+}
