@@ -47,7 +47,7 @@ There are 16 registers of 32 bits, and r0 is always 0. Arithmetic is unsigned an
 | `beq r1, r2, TARGET`, and `bne blt bge` | Branch to a label or an instruction's number. `beq r0, r0, TARGET` always does |
 | `out r1` | Print a number |
 | `halt` | Stop, as running past the last instruction also does |
-| `name:` and `; words` | Make a label, or a comment |
+| `name:` and `; words` | Make a label, or a comment that runs to the end of its line. A line ends at LF, CR LF or CR |
 | `.memory N` | Have N bytes of memory, up to 16 MiB. The default is 1 MiB |
 | `.words ADDRESS, N, …` and `.bytes ADDRESS, N, …` | Say what memory starts with. The rest is 0 |
 

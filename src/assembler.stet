@@ -52,7 +52,7 @@ pub fn assemble(source: Str) -> Program {
 
 fn read_outline(source: Str) -> Outline {
   var outline = Outline {}
-  for index, line in source.lines() {
+  for index, line in lines_of(source) {
     line_number = index + 1
     var text = line.cut(';').0.trim()
     if text.cut(':') is (label, some(rest)) {
@@ -74,6 +74,9 @@ fn read_outline(source: Str) -> Outline {
 
   outline
 }
+
+// A line ends at LF, CR LF or a lone CR.
+fn lines_of(source: Str) -> List<Str> { source.lines().flat_map(line => line.split('\r').list()) }
 
 fn Outline.add_label(edit self, label: Str) {
   if label.words().count() != 1 { fail Problem.bad_label }
