@@ -33,17 +33,16 @@ fn Setup.run(self, policy: Policy) -> Run {
 
 fn Setup.trial(self, repair: Repair) -> Trial {
   Run { cycles, tallies, .. } = @run(Policy { repair })
-  var loads = List<Load>()
+  var guessed = List<Load>(), unguessed = List<Load>()
   for index, tally in tallies {
-    if tally.runs > 0 or tally.guesses > 0 { loads.push(Load { index, tally, gained: 0 }) }
+    load = Load { index, tally, gained: 0 }
+    if tally.guesses > 0 { guessed.push(load) } else if tally.runs > 0 { unguessed.push(load) }
   }
 
-  // For a load that made no guess, this would be the same run again.
-  loads.parallel_each((_, edit load) => {
-    if load.tally.guesses > 0 {
-      load.gained = @run(Policy { repair, never_guessed: load.index }).cycles - cycles
-    }
+  // Only a guessed load needs a run of its own. They're kept apart so that each core gets a share.
+  guessed.parallel_each((_, edit load) => {
+    load.gained = @run(Policy { repair, never_guessed: load.index }).cycles - cycles
   })
 
-  Trial { repair, cycles, loads }
+  Trial { repair, cycles, loads: (guessed + unguessed).sorted_by(load => load.index) }
 }
