@@ -76,6 +76,7 @@ pub fn run(program: Program, design: Design, policy: Policy, limit: Int?) -> Run
 
   claim never uses Guesses.begin except [Machine.execute_load]
   claim never uses Window.withdraw except [Machine.advance_guess]
+  claim never uses Window.discard_after except [Machine.advance_guess, Machine.turn_around]
   claim never uses State.commit except [Machine.commit_oldest]
 
   var machine = Machine {
@@ -389,6 +390,9 @@ inline fn Machine.turn_around(edit self, branch: Id) {
   proved require earlier.is_sound(),
     earlier.has_started(branch),
     earlier.work(branch).is_mispredicted
+
+  // No guess sent the branch that way, so a wrong one can't discard independent work through it.
+  proved require earlier.work(branch).mask == 0
   claim @core().is_sound() and @window.oldest == old @window.oldest and @window.next == branch + 1
   claim not @core().work(branch).is_mispredicted
   claim every kept in @window.oldest..branch { @core().work(kept) == earlier.work(kept) }

@@ -154,6 +154,14 @@ test "selective repair repeats the users of a wrong value, through registers and
   expect discard.tallies[1].repeated >= 4 + 2 + 6 + 2
 }
 
+test "a branch that a wrong guess sends the other way discards nothing" {
+  // r3 is really 4 on both passes, but the guess makes it 0 on the second.
+  body = "shr r3, r1, 4\nsub r3, r2, r3\nbeq r3, OTHER, skip\ndiv r5, r1, 3\nskip: out r5"
+  misled = with_guess(:selective, 12, body.replace("OTHER", "r0"))
+  steady = with_guess(:selective, 12, body.replace("OTHER", "r1"))
+  expect misled.tallies[1].wrong == 1 and misled == steady
+}
+
 test "a fault that comes only from a wrong guess is dropped" {
   // On the second pass, r3 is 0 if r2 is guessed to be 8, and 4 with its true value of 12.
   faulting = each("div r4, r1, r3", "ldw r4, [r3-4]", "stw r1, [r3-4]")
