@@ -14,14 +14,19 @@ pub fn Cache.new(design: Design) -> Cache {
 
 // Whether an address's line is missing, or won't have arrived in the time of a hit.
 pub spec fn Cache.is_slow(self, address: u32, now: Int) -> Bool {
-  not (@lines.get(Int(address / 64) & (@lines.size - 1)) is some(line)
+  not @has_line_by(address, now + hit_cycles)
+}
+
+pub spec fn Cache.has_line_by(self, address: u32, cycle: Int) -> Bool {
+  @lines.get(Int(address / 64) & (@lines.size - 1)) is some(line)
     and line.block == address / 64
-    and line.filled_at <= now + hit_cycles)
+    and line.filled_at <= cycle
 }
 
 // Returns how many cycles the load takes. A load whose line is on its way waits for the rest.
 pub inline fn Cache.load(edit self, address: u32, now: Int) -> Int {
   claim if (old self).is_slow(address, now) { result > hit_cycles } else { result == hit_cycles }
+  claim @has_line_by(address, now + result)
 
   block = address / line_bytes
   edit line = @lines[Int(block) & (@lines.size - 1)]

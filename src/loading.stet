@@ -86,6 +86,11 @@ inline fn Machine.execute_load(edit self, id: Id, access: Access) -> Delay? {
       and history.has_earned(old @design.confidence)
   }
 
+  // Its guess isn't due to be checked before its line has come from memory.
+  claim if @guesses.own[place(id)] != 0 {
+    @cache.has_line_by(access.address, @replies[place(id)].arrives_at)
+  }
+
   spec earlier = @core()
   spec op = earlier.work(id).instruction.op
   if access.fault(@state.memory.size) is some(fault) {

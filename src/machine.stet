@@ -75,6 +75,7 @@ pub fn run(program: Program, design: Design, policy: Policy, limit: Int?) -> Run
   claim meaning.run(program, limit else Int.max_value()).matches(result.state)
 
   claim never uses Guesses.begin except [Machine.execute_load]
+  claim never uses Guesses.end except [Machine.advance_guess, Guesses.forget]
   claim never uses Window.withdraw except [Machine.advance_guess]
   claim never uses Window.discard_after except [Machine.advance_guess, Machine.turn_around]
   claim never uses State.commit except [Machine.commit_oldest]
