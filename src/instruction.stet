@@ -78,6 +78,13 @@ claim every instruction: Instruction {
   }
 }
 
+// Nothing else decodes, so no bit of a word is ever ignored.
+claim every word: u64 {
+  if Instruction.decode(word) is some(found) {
+    found.has_only_needed_fields() and found.encode() == word
+  }
+}
+
 pub Instruction is Shown {
   fn text(self) -> Text {
     name = @op.mnemonic

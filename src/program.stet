@@ -47,8 +47,18 @@ pub fn Program.decode(bytes: [u8]) -> Program {
   claim never panics
   claim terminates
 
-  // It refuses just the damaged ones.
+  // It refuses just the ill-formed ones. A file that's cut short within its data isn't one of them.
   claim succeeds == is_well_formed(bytes)
+
+  // The program has the file's memory size, instructions and data, and nothing else.
+  claim if succeeds {
+    result.memory_size == bytes.load_le32(4)
+      and result.code.size == bytes.load_le32(8)
+      and result.image == bytes[12 + 8 * result.code.size..]
+      and every index in 0..result.code.size {
+        Instruction.decode(bytes.load_le64(12 + 8 * index)) == result.code[index]
+      }
+  }
 
   if not bytes.starts_with(magic) { fail Damaged.not_a_program }
   if bytes.size < header_size { fail Damaged.truncated }
