@@ -4,6 +4,7 @@
 // stride, a short cycle of values, and a short cycle of strides.
 
 const max_period = 4
+const word_values = 1 << 32
 
 type Period = Int where 1 <= it <= max_period
 
@@ -75,14 +76,43 @@ pub inline fn History.is_confident(self, needed: u8) -> Bool {
 
 // Returns the value that's expected after `skipped` others.
 pub inline fn History.predict(self, skipped: Size) -> u32 {
+  claim result == @stepped_on(@best_period(), skipped + 1) % word_values
+
   var value = @last else panic("a load that has never run can't be predicted")
   period = @best_period()
+  proof @counts_steps(period, skipped + 1)
   for i in 0..period {
+    invariant value == @counted(period, skipped + 1, i) % word_values
+
     // The coming steps are the last `period` steps over again, so count the uses of each.
     value +%= @steps[i] *% u32.wrap((skipped + 1 + i) / period)
   }
 
   value
+}
+
+// The last value after `count` more steps, which go round the last `period` from the oldest.
+spec fn History.stepped_on(self, period: Period, count: Int) -> Int {
+  if count <= 0 { return @last else 0 }
+  @stepped_on(period, count - 1) + @steps[period - 1 - (count - 1) % period]
+}
+
+// The part of that which comes from the last value and the latest `size` steps.
+spec fn History.counted(self, period: Period, count: Int, size: Int) -> Int {
+  if not (0 < size <= max_period) { return @last else 0 }
+  @counted(period, count, size - 1) + @steps[size - 1] * ((count + size - 1) / period)
+}
+
+proof fn History.counts_steps(self, period: Period, count: Int) {
+  require count >= 0
+  decreases count
+  claim @stepped_on(period, count) == @counted(period, count, period) by {
+    cases period
+    unfold @counted(period, count, period) 5
+    unfold @counted(period, count - 1, period) 5
+  }
+
+  if count > 0 { @counts_steps(period, count - 1) }
 }
 
 // Of the periods with the longest streak, returns the shortest.
