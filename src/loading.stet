@@ -92,7 +92,6 @@ inline fn Machine.execute_load(edit self, id: Id, access: Access) -> Delay? {
   }
 
   spec earlier = @core()
-  spec op = earlier.work(id).instruction.op
   if access.fault(@state.memory.size) is some(fault) {
     @record(id, Outcome { fault }, no_feeder)
     return 1
@@ -103,8 +102,6 @@ inline fn Machine.execute_load(edit self, id: Id, access: Access) -> Delay? {
   if @store_feeding(id, access) is some(store) {
     if not @window.has_value(store) { return none }
     value = try access.read_from(@stored_by(store), @window.entries[slot_of(store)].outcome.value)
-    prove access.size() == meaning.size_of(op)
-      and @stored_by(store).size() == meaning.size_of(earlier.work(store).instruction.op)
     @record(id, Outcome { value }, store)
     return hit_cycles
   }

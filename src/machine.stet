@@ -325,7 +325,6 @@ inline fn Machine.record(edit self, id: Id, outcome: Outcome, feeder: Id) {
   @window.set_outcome(id, outcome)
   @feeders[slot_of(id)] = proof_only(feeder)
   @inherit_guesses(id, feeder)
-  proof unfold earlier.work(feeder)
 }
 
 table cycles_for(op: Op) -> Delay {
@@ -525,7 +524,6 @@ inline fn Machine.commit_oldest(edit self) {
   proof {
     earlier.look_at(id)
     earlier.oldest_is_right()
-    unfold earlier.work(id)
   }
 
   @state.commit(entry.index, entry.instruction, entry.outcome)
@@ -537,10 +535,10 @@ inline fn Machine.commit_oldest(edit self) {
   @is_active = true
   prove every kept in id + 1..id + slot_count { @core().work(kept) == earlier.work(kept) } by {
     unfold @core().work(kept)
-    unfold earlier.work(kept)
     prove place(kept) != place(id)
   }
 
+  // Its slot is now the ring's last, and is empty.
   prove @core().work(id + slot_count).is_vacant() by { unfold @core().work(id + slot_count) }
   proof if entry.outcome.fault is none { oldest_committed(earlier, @core()) }
 }

@@ -107,7 +107,6 @@ proof fn History.counts_steps(self, period: Period, count: Int) {
   require count >= 0
   decreases count
   claim @stepped_on(period, count) == @counted(period, count, period) by {
-    cases period
     unfold @counted(period, count, period) 5
     unfold @counted(period, count - 1, period) 5
   }

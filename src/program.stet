@@ -70,8 +70,6 @@ pub fn Program.decode(bytes: [u8]) -> Program {
 
   var code = List<Instruction>()
   for index in 0..count {
-    invariant every earlier in 0..index { has_instruction(bytes, earlier, count) }
-
     word = bytes.load_le64(header_size + index * encoded_size)
     decoded = Instruction.decode(word) else fail Damaged.bad_instruction(index)
     if decoded.op.form == :branch and decoded.k > count { fail Damaged.bad_target(index) }
