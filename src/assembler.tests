@@ -43,6 +43,16 @@ test "any instruction's text assembles to that instruction" (original: Instructi
   expect assemble("{usable}").code == [usable]
 }
 
+// The decoder's claims take "valid" from its own helper, so this says it another way.
+test "an instruction decodes just if it can be written in a source" {
+  (d, a, b, k) = (u8(each(0, 1)), u8(each(0, 1)), u8(each(0, 1)), u32(each(0, 1)))
+  for op in Op.all {
+    original = Instruction { op, d, a, b, k }
+    can_be_written = assemble("{original}").code == [original]
+    expect (Instruction.decode(original.encode()) is not none) == can_be_written
+  }
+}
+
 fn mistake_in(source: Str) -> (Int, Problem)? {
   _ = assemble(source) catch mistake { return (mistake.line_number, mistake.problem) }
   none
