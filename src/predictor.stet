@@ -15,7 +15,7 @@ pub type History {
   step_count: Int where 0 <= it <= max_period = 0,
   // streaks[p - 1] is how many steps in a row have equaled the one p before.
   streaks: [u8; max_period] = [0; max_period],
-  // Every value that it has learned, and those that came before its latest wrong guess.
+  // Every value that it has learned, and those that it had when a guess was last found wrong.
   pub readonly values: ProofOnly<List<u32>> = proof_only([]),
   pub readonly doubted: ProofOnly<List<u32>> = proof_only([]),
 }
@@ -36,7 +36,7 @@ spec fn repeats(values: [u32], since: Int, period: Int, count: Int) -> Bool {
   }
 }
 
-// Whether the last `needed` steps, all since its latest wrong guess, really have fitted one
+// Whether the last `needed` steps, all learned since its latest wrong guess, really have fitted one
 // pattern.
 pub spec fn History.has_earned(self, needed: Int) -> Bool {
   @values.size > 0 and any period in 1..5 { repeats(@values, @doubted.size, period, needed) }
