@@ -53,6 +53,8 @@ There are 16 registers of 32 bits, and r0 is always 0. Arithmetic is unsigned an
 
 X is a register, a number or both, as in `r3`, `0x40` or `r3-4`. A division by zero, an address outside memory or a misaligned word is a fault, which ends the program. To write byte programs with another tool, see the tops of src/program.stet and src/instruction.stet.
 
+**A byte program doesn't record the length of its data.** A file that's cut short there is accepted, and runs with zeros for the missing bytes.
+
 ## The machine
 - Instructions start out of order, oldest first, and commit in order. A multiplication takes 3 cycles, a division 12, a load that hits the cache 3, and the rest 1.
 - For each load, it remembers the last value and the four steps before it, and looks for steps that repeat with a period of 1 to 4. That covers constants, strides and short cycles. Its confidence is how many steps in a row have fitted.
