@@ -24,6 +24,7 @@ pub data Design {
   repair_cycles: Delay = 2,       // cycles to replace a wrong guess with the true value
   guesses: GuessCount = 8,        // unconfirmed guesses at once, which is the bits in a mask
   confidence: u8 = 4,             // steps in a row that must fit a pattern before a load is guessed
+  early_loads: Bool = false,      // let a load pass a store whose address is a guess
 }
 
 pub Design is cli.Cli

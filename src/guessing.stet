@@ -119,10 +119,7 @@ fn Machine.repair(edit self, load: Id) {
   edit tally = @tallies[index]
   tally.wrong += 1
   tally.repeated += undone.count_ones()
-  each_slot(users, slot => {
-    tally.false_faults += Int(@window.entries[slot].outcome.fault is not none)
-  })
-
+  tally.false_faults += @window.count_faults(users)
   @histories[index].lose_confidence()
 
   proof earlier.look_at(load)

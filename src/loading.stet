@@ -1,19 +1,19 @@
 // How loads keep their order with stores, which don't reach memory until they're committed.
 part of machine
 
-// Works out the stores' addresses, oldest first, without waiting for the values to be stored. An
-// address that rests on a guess won't do, or a load that passed the store would rest on it too.
+// Makes stores certain, oldest first, without waiting for the values to be stored. A clash can take
+// away the next store's address, so it's undone before that store is looked at.
 inline fn Machine.place_stores(edit self) {
   proved require @core().is_sound()
   claim @core().is_sound()
 
   while @window.oldest_of(@unplaced) is some(id) {
-    spec earlier = @core()
-    proof earlier.look_at(id)
     entry = @window.entries[slot_of(id)]
     if not (@window.has_value(entry.a_producer) and @is_certain(entry.a_producer)) { return }
-    address = @operand(entry.a_producer, entry.instruction.a) +% entry.instruction.k
-    @window.set_outcome(id, Outcome { ..entry.outcome, address })
+    @undo_clashes(id)
+    spec earlier = @core()
+    proof earlier.look_at(id)
+    @window.set_outcome(id, Outcome { ..entry.outcome, address: @access_of(id).address })
     @unplaced &= ~only(id)
     proof placed(earlier, @core(), id)
   }
@@ -25,11 +25,27 @@ inline fn Machine.held_loads(self) -> Slots {
     if has(@window.loads, id) { has(result, id) or @core().follows_placed_stores(id) }
   }
 
-  store = @window.oldest_of(@unplaced) else return 0
-  @window.loads & @window.younger_than(store)
+  var stores = @unplaced
+  while @window.oldest_of(stores) is some(store) {
+    if not (@design.early_loads and @window.has_value(@window.entries[slot_of(store)].a_producer)) {
+      return @window.loads & @window.younger_than(store)
+    }
+
+    stores &= ~only(store)
+  }
+
+  0
 }
 
+// Returns the bytes that a load or a store touches, by the value that its address register has now.
+inline fn Machine.access_of(self, id: Id) -> Access {
+  Entry { instruction, a_producer, .. } = @window.entries[slot_of(id)]
+  Access.by(instruction.op, @operand(a_producer, instruction.a) +% instruction.k)
+}
+
+// A store's address is only kept once it's certain.
 inline fn Machine.stored_by(self, store: Id) -> Access {
+  if includes(@unplaced, store) { return @access_of(store) }
   entry = @window.entries[slot_of(store)]
   Access.by(entry.instruction.op, entry.outcome.address)
 }
@@ -92,6 +108,8 @@ inline fn Machine.execute_load(edit self, id: Id, access: Access) -> Delay? {
   }
 
   spec earlier = @core()
+  @early_loads &= ~only(id)
+  if @unplaced & @window.older_than(id) != 0 { @early_loads |= only(id) }
   if access.fault(@state.memory.size) is some(fault) {
     @record(id, Outcome { fault }, no_feeder)
     return 1

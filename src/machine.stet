@@ -1,6 +1,6 @@
 // The processor. It fetches along predicted branches, starts instructions as their operands come,
 // oldest first, and commits them in program order.
-part guessing, loading, soundness, changes, proofs/steps, proofs/masks, proofs/commits
+part guessing, loading, clashing, soundness, changes, proofs/steps, proofs/masks, proofs/commits
 
 import ./cache { Cache }
 import ./design { Delay, Design, hit_cycles }
@@ -28,8 +28,10 @@ pub data Tally {
   guesses: Int = 0,  // A guess is neither right nor wrong if it's thrown away before it's checked.
   right: Int = 0,
   wrong: Int = 0,
-  repeated: Int = 0,      // Instructions that had started, and were undone by its wrong guesses.
-  false_faults: Int = 0,  // Faults that depended on its wrong guesses, and were dropped.
+  repeated: Int = 0,      // Started instructions that its wrong guesses or its clashes undid.
+  false_faults: Int = 0,  // Faults that depended on its wrong guesses or clashes, and were dropped.
+  early: Int = 0,         // Committed runs that last started while an older store wasn't certain.
+  clashes: Int = 0,
 }
 
 // There's a tally for each instruction.
@@ -54,13 +56,15 @@ type Machine {
   fetched_as_taken: Slots = 0,
   // The branches that have finished, and disagree with the way that fetch went.
   mispredicted: Slots = 0,
-  // The stores whose addresses aren't certain yet.
+  // The stores that aren't certain yet.
   unplaced: Slots = 0,
   slow_loads: Slots = 0,
+  // The loads that had an unplaced store before them when they last tried to start.
+  early_loads: Slots = 0,
   guesses: Guesses = Guesses.new(),
   replies: [Reply; slot_count] = [Reply {}; slot_count],
   // For a load that took its value from a store in the window, that store.
-  feeders: [ProofOnly<Id>; slot_count] = [proof_only(no_feeder); slot_count],
+  feeders: [Id; slot_count] = [no_feeder; slot_count],
   histories: List<History>,
   tallies: List<Tally>,
 }
@@ -76,7 +80,7 @@ pub fn run(program: Program, design: Design, policy: Policy, limit: Int?) -> Run
 
   claim never uses Guesses.begin except [Machine.execute_load]
   claim never uses Guesses.end except [Machine.advance_guess, Guesses.forget]
-  claim never uses Window.withdraw except [Machine.advance_guess]
+  claim never uses Window.withdraw except [Machine.advance_guess, Machine.undo_clash]
   claim never uses Window.discard_after except [Machine.advance_guess, Machine.turn_around]
   claim never uses State.commit except [Machine.commit_oldest]
 
@@ -323,7 +327,7 @@ inline fn Machine.record(edit self, id: Id, outcome: Outcome, feeder: Id) {
     == Work { ..was, outcome, feeder, mask: was.mask | earlier.mask_of(feeder) }
 
   @window.set_outcome(id, outcome)
-  @feeders[slot_of(id)] = proof_only(feeder)
+  @feeders[slot_of(id)] = feeder
   @inherit_guesses(id, feeder)
 }
 
@@ -556,6 +560,7 @@ inline fn Machine.learn_from(edit self, id: Id) {
       @histories[index].learn(outcome.value)
       @tallies[index].runs += 1
       @tallies[index].slow += Int(includes(@slow_loads, id))
+      @tallies[index].early += Int(includes(@early_loads, id))
     }
     :store => @cache.store(outcome.address)
     :branch => {

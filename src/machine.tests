@@ -2,7 +2,10 @@ import random
 import ./assembler { assemble }
 import ./interpreter { Finish, interpret }
 import ./plain_machine { time_plainly }
-import ./samples { extreme_design, random_design, random_program, roomy_program, wild_program }
+import ./samples {
+  bold_design, crowded_program, extreme_design, random_design, random_program, roomy_program,
+  wild_program,
+}
 
 const policies = [Policy {}, Policy { repair: :selective }, Policy { repair: :discard }]
 
@@ -39,7 +42,7 @@ fn expect_plain_run(sample: Program, design: Design, limit: Int) {
 
 test "the default machine is the plain one too" (seed: u32) {
   var rng = random.new(seed)
-  expect_plain_run(roomy_program(edit rng), Design {}, 200)
+  expect_plain_run(roomy_program(edit rng), Design { early_loads: each(false, true) }, 200)
 }
 
 test "a machine with extreme dimensions is the plain one too" (seed: u32) {
@@ -54,6 +57,25 @@ test "code of any shape runs to its end, in the plain machine's time" (seed: u32
   for _ in 0..5 {
     (sample, design) = (wild_program(edit rng), random_design(edit rng))
     expect_plain_run(sample, design, 100)
+  }
+}
+
+test "loads that crowd round guessed stores take the plain machine's time" (seed: u32) {
+  var rng = random.new(seed)
+  for _ in 0..3 {
+    (sample, design) = (crowded_program(edit rng), bold_design(edit rng))
+    expect_plain_run(sample, design, 150)
+  }
+}
+
+test "early loads change nothing without guessing, and never clash under discarding" (seed: u32) {
+  var rng = random.new(seed)
+  for _ in 0..10 {
+    (sample, design) = (crowded_program(edit rng), bold_design(edit rng))
+    expect run(sample, design, Policy {}, 400)
+      == run(sample, Design { ..design, early_loads: false }, Policy {}, 400)
+    expect run(sample, design, Policy { repair: :discard }, 400).tallies
+      .all(each => each.clashes == 0)
   }
 }
 
@@ -117,7 +139,7 @@ test "a fault beyond a mispredicted branch is never delivered" {
 
 // Runs `body` twice. Instruction 1 loads r2, which is 8 the first time and `second` the next, when
 // it's slow and is guessed to be 8 again. Each pass waits for the one before, through r9.
-fn with_guess(repair: Repair?, second: Int, body: Str) -> Run {
+fn with_guess(repair: Repair?, second: Int, body: Str, early_loads: Bool = false) -> Run {
   source = """
     .memory 256
     .words 64, 8
@@ -131,7 +153,7 @@ fn with_guess(repair: Repair?, second: Int, body: Str) -> Run {
     blt r1, r8, top
     """
 
-  run(assemble(source), Design { confidence: 0 }, Policy { repair }, none)
+  run(assemble(source), Design { confidence: 0, early_loads }, Policy { repair }, none)
 }
 
 test "a right guess lets dependent work finish in the load's shadow" {
@@ -179,6 +201,58 @@ test "a real fault is delivered, whether the guess shows it or hides it" {
   expect hidden.state.ending == :faulted(:outside_memory, 2) and hidden.state.output == [8]
 }
 
+// Instruction 2 stores at r2, so it's guessed to write the word at 8, and really writes at
+// `second`. On the first pass, a load that follows it is slow, since the cache is empty.
+fn after_guessed_store(second: Int, body: Str) -> Run {
+  code = "stw r1, [r2]\n{body}"
+  early = with_guess(:selective, second, code, early_loads: true)
+  expect early.state == with_guess(none, second, code).state
+  early
+}
+
+test "a load that passes a store and shares no byte is left alone, whatever the guess" {
+  (second, load) = (each(8, 20), each("ldw r3, [16]", "ldb r3, [19]", "ldb r3, [24]"))
+  expect after_guessed_store(second, "{load}\nout r3").tallies[3]
+    == Tally { runs: 2, slow: 1, early: 1 }
+}
+
+test "a clash undoes the load and its users, through registers and memory, and nothing else" {
+  users = "add r4, r3, 1\nstw r4, [32]\nldb r5, [32]\nout r5"
+  independent = "ldw r6, [36]\nout r6\nadd r3, r0, 0\nout r3"
+  early = after_guessed_store(20, "ldw r3, [20]\n{users}\n{independent}")
+  expect early.state.output == [1, 0, 0, 129, 0, 0]
+  expect early.tallies[3] == Tally { runs: 2, slow: 1, repeated: 5, clashes: 1 }
+  expect early.tallies[8].early == 1
+}
+
+test "a load clashes even if its value is the same" {
+  expect after_guessed_store(20, "ldb r3, [23]").tallies[3].clashes == 1
+}
+
+test "a load that a later store fed doesn't clash" {
+  expect after_guessed_store(20, "stw r0, [20]\nldw r3, [20]").tallies[4]
+    == Tally { runs: 2, early: 1 }
+}
+
+test "a load that an older load's clash has undone doesn't clash itself" {
+  early = after_guessed_store(20, "ldb r3, [21]\nldw r4, [r3+20]")
+  expect early.tallies[3] == Tally { runs: 2, slow: 1, repeated: 2, clashes: 1 }
+  expect early.tallies[4] == Tally { runs: 2 }
+}
+
+test "a store whose address came from a clashing load isn't certain until that's redone" {
+  early = after_guessed_store(20, "ldw r3, [20]\nstw r1, [r3+32]\nldw r4, [160]\nout r4")
+  expect early.state.output == [0, 128] and early.tallies[5].clashes == 1
+}
+
+test "a fault that comes only from a clashing load is dropped, and one that it hid is delivered" {
+  // On the second pass, r4 is 0 with the stale word, and -128 with the stored one.
+  dropped = after_guessed_store(20, "ldw r3, [20]\nsub r4, r1, r3+128\nrem r5, r1, r4")
+  expect dropped.state.ending == :halted and dropped.tallies[3].false_faults == 1
+  hidden = after_guessed_store(20, "ldw r3, [20]\nldw r4, [r3+128]")
+  expect hidden.state.ending == :faulted(:outside_memory, 4)
+}
+
 // Without this, the two tests of random programs could pass by never guessing.
 test "the random programs meet every kind of event" {
   var rng = random.new(1), tallies = List<Tally>(), fault_count = 0
@@ -205,4 +279,18 @@ test "the default and the extreme machines guess too, rightly and wrongly" {
   }
 
   expect tallies.sum(each => each.right) > 300 and tallies.sum(each => each.wrong) > 50
+}
+
+test "the crowded programs' loads start early and clash, and clashes drop faults" {
+  var rng = random.new(1), tallies = List<Tally>()
+  for _ in 0..300 {
+    (sample, design) = (crowded_program(edit rng), bold_design(edit rng))
+    tallies.extend(run(sample, design, Policy { repair: :selective }, 150).tallies)
+  }
+
+  expect tallies.sum(each => each.early) > 3000 and tallies.sum(each => each.clashes) > 400
+  expect tallies.count(each => each.clashes > 0 and each.guesses > 0) > 100
+  unguessed = tallies.filter(each => each.guesses == 0)
+  expect unguessed.sum(each => each.repeated - each.clashes) > 100
+  expect unguessed.sum(each => each.false_faults) > 0
 }

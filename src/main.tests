@@ -85,6 +85,7 @@ fn options_for(design: Design) -> Text {
     "--miss-cycles {design.miss_cycles} --refetch-cycles {design.refetch_cycles}",
     "--repair-cycles {design.repair_cycles} --guesses {design.guesses}",
     "--confidence {design.confidence}",
+    if design.early_loads { "--early-loads" } else { "" },
   ].join(" ")
 }
 

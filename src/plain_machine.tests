@@ -15,6 +15,9 @@ type Attempt {
   value: Int = 0,
   faults: Bool = false,
   is_slow: Bool = false,
+  is_early: Bool = false,
+  address: Int = 0,           // A load's.
+  feeder: Int? = none,        // The serial number of the store whose value a load took.
   check: (Int, Int)? = none,  // For an unconfirmed guess, the cycle of its check and the truth.
 }
 
@@ -23,6 +26,7 @@ type Work {
   index: Int,
   code: Instruction,
   is_followed: Bool,
+  is_certain: Bool = false,  // Only a store becomes certain.
   attempt: Attempt? = none,
 }
 
@@ -89,6 +93,7 @@ pub fn time_plainly(
   model.memory.grow_to(program.memory_size, 0)
   loop {
     model.check_guesses()
+    model.check_stores()
     model.check_branches()
     if model.commit(limit) { return (model.now + 1, model.tallies) }
     model.start()
@@ -154,6 +159,40 @@ fn Model.discard_after(edit self, at: Int, index: Int) {
   @fetch_at = @now + @design.refetch_cycles
 }
 
+fn Work.is_uncertain_store(self) -> Bool { @code.op.form == :store and not @is_certain }
+
+fn Model.check_stores(edit self) {
+  while @window.find_where(work => work.is_uncertain_store()) is some(at) {
+    store = @window[at].code
+    base = @operand(at, store.a) else return
+    if @writer(at, store.a) is some(writer) and @is_unsure(writer) { return }
+    @window[at].is_certain = true
+    for later in at + 1..@window.size {
+      if @clashes(later, at, (base + store.k) % word_values) { @undo_clash(later) }
+    }
+  }
+}
+
+fn Model.clashes(self, at: Int, store: Int, start: Int) -> Bool {
+  code = @window[at].code
+  attempt = @window[at].attempt else return false
+  end = start + size_of(@window[store].code)
+  code.op.form == :load
+    and not attempt.faults
+    and [0, 1, 2, 3][..size_of(code)].any(i => start <= attempt.address + i < end)
+    and not @window[store..at].any(work => attempt.feeder == work.serial)
+}
+
+fn Model.undo_clash(edit self, at: Int) {
+  Work { serial, index, .. } = @window[at]
+  @tallies[index].clashes += 1
+  for undone in @tainted_by(work => work.serial == serial) {
+    @tallies[index].repeated += 1
+    @tallies[index].false_faults += Int(@window[undone].attempt?.faults == true)
+    @window[undone].attempt = none
+  }
+}
+
 fn Model.check_branches(edit self) {
   for at in 0..@window.size {
     Work { code, index, is_followed, .. } = @window[at]
@@ -177,6 +216,7 @@ fn Model.commit(edit self, limit: Int) -> Bool {
       @pasts[index].values.push(attempt.value)
       @tallies[index].runs += 1
       @tallies[index].slow += Int(attempt.is_slow)
+      @tallies[index].early += Int(attempt.is_early)
     } else if code.op.form == :store {
       address = (@registers[code.a] + code.k) % word_values
       for i in 0..size_of(code) { @memory[address + i] = u8(attempt.value / 256.pow(i) % 256) }
@@ -233,7 +273,7 @@ fn Model.try_running(edit self, at: Int) -> Attempt? {
     :halt | :output => {}
     :branch => attempt.value = Int(compare(name, a, b))
     :store => (attempt.value, attempt.faults) = (b, is_bad)
-    :load => return @try_loading(at, address, Attempt { ..attempt, faults: is_bad })
+    :load => return @try_loading(at, address, Attempt { ..attempt, address, faults: is_bad })
     :arithmetic => {
       value = arithmetic(name, a, (b + code.k) % word_values)
       (attempt.value, attempt.faults) = (value else 0, value is none)
@@ -256,7 +296,9 @@ fn Model.try_loading(edit self, at: Int, address: Int, take begun: Attempt) -> A
     store = @window[older].code
     if store.op.form != :store { continue }
     start = (try @operand(older, store.a) + store.k) % word_values
-    if @writer(older, store.a) is some(writer) and @is_unsure(writer) { return none }
+    is_guessed = @writer(older, store.a) is some(writer) and @is_unsure(writer)
+    if is_guessed and not @design.early_loads { return none }
+    if not @window[older].is_certain { attempt.is_early = true }
     if start < address + size and address < start + size_of(store) { feeder = (older, start) }
   }
 
@@ -266,6 +308,7 @@ fn Model.try_loading(edit self, at: Int, address: Int, take begun: Attempt) -> A
     stored = try @finished(older)
     if stored.faults or size_of(@window[older].code) < size { return none }
     attempt.used.push(@window[older].serial)
+    attempt.feeder = @window[older].serial
     attempt.value = stored.value / 256.pow(address - start) % 256.pow(size)
     return attempt
   }

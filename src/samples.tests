@@ -17,6 +17,18 @@ pub fn random_design(edit rng: random.Rng) -> Design {
     repair_cycles: pick(edit rng, [1, 2, 7]),
     guesses: pick(edit rng, [1, 3, 8, 16]),
     confidence: pick(edit rng, [0, 0, 1, 3]),
+    early_loads: rng.chance(0.5),
+  }
+}
+
+// A machine with early loads, on which a guess is often made and is open for long.
+pub fn bold_design(edit rng: random.Rng) -> Design {
+  Design {
+    ..random_design(edit rng),
+    window: pick(edit rng, [16, 33, 64]),
+    miss_cycles: pick(edit rng, [9, 20, 45]),
+    confidence: 0,
+    early_loads: true,
   }
 }
 
@@ -33,6 +45,7 @@ pub fn extreme_design(edit rng: random.Rng) -> Design {
     repair_cycles: dimension(edit rng, usual.repair_cycles, 1, 1000),
     guesses: dimension(edit rng, usual.guesses, 1, 16),
     confidence: u8(dimension(edit rng, usual.confidence, 0, 8)),
+    early_loads: rng.chance(0.5),
   }
 }
 
@@ -78,6 +91,53 @@ pub fn wild_program(edit rng: random.Rng) -> Program {
 
   image = random_words(edit rng, 512, 64, is_constant: false, noise: 0.1)
   Program { code, memory_size: image.size + rng.below(600), image }
+}
+
+// Each pass loads a pointer that's slow and often guessed wrongly, and then loads and stores in the
+// few words that it points to. Those hold addresses of each other, so a stale one is used as well.
+pub fn crowded_program(edit rng: random.Rng) -> Program {
+  var image = List<u8>(), pointer = 0
+  for address in 0..1024 by 4 {
+    if address < 64 or (address % 64 == 0 and rng.chance(0.5)) { pointer = near_address(edit rng) }
+    image.put_le32(u32(pointer))
+  }
+
+  var code: List<Instruction> = [
+    Instruction { op: :add, d: 6, a: 6, k: 64 },
+    Instruction { op: :bit_and, d: 6, a: 6, k: 0x3c0 },
+    Instruction { op: :load_word, d: 1, a: 6 },
+    Instruction { op: :store_word, a: 1, b: u8(rng.below(5)) },
+  ]
+
+  loop_end = code.size + 4 + rng.below(14)
+  while code.size < loop_end {
+    code.push(crowded_instruction(edit rng, code.size, loop_end))
+  }
+
+  code.push(Instruction { op: :if_equal })
+  Program { code, memory_size: image.size, image }
+}
+
+fn near_address(edit rng: random.Rng) -> Int {
+  if rng.chance(0.01) { rng.below(2048) } else { 4 * rng.below(4) }
+}
+
+fn crowded_instruction(edit rng: random.Rng, index: Int, loop_end: Int) -> Instruction {
+  (d, a, b) = (u8(2 + rng.below(3)), u8(rng.below(5)), u8(rng.below(5)))
+  k = u32(4 * rng.below(3))
+  match rng.below(16) {
+    0..=4 => Instruction { op: :load_word, d, a: pick(edit rng, [0, a]), k }
+    5 => Instruction { op: :load_word, d, a: 6, k: pick(edit rng, [4, 128]) }
+    6 => Instruction { op: :load_byte, d, a, k: k + u32(pick(edit rng, [0, 0, 1, 3])) }
+    7..=9 => Instruction { op: :store_word, a, b, k }
+    10 => Instruction { op: :store_byte, a, b: pick(edit rng, [0, 0, b]), k: k + u32(rng.below(4)) }
+    11 => Instruction { op: :output, a }
+    12 => Instruction { op: pick(edit rng, [:bit_xor, :remainder]), d, a, b, k }
+    else => {
+      target = u32(min(index + 1 + rng.below(4), loop_end))
+      Instruction { op: pick(edit rng, [:if_equal, :if_less]), a, b, k: target }
+    }
+  }
 }
 
 fn random_words(

@@ -15,7 +15,7 @@ spec data Core {
   unplaced: Slots,
   fetched_as_taken: Slots,
   fetch_index: Int,
-  feeders: [ProofOnly<Id>; slot_count],
+  feeders: [Id; slot_count],
   replies: [Reply; slot_count],
 }
 

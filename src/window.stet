@@ -194,6 +194,12 @@ pub inline fn Window.has_value(self, producer: Id) -> Bool {
   (producer < @oldest) | includes(@usable, producer)
 }
 
+pub fn Window.count_faults(self, slots: Slots) -> Int {
+  var count = 0
+  each_slot(slots, slot => { count += Int(@entries[slot].outcome.fault is not none) })
+  count
+}
+
 pub inline fn Window.add(edit self, index: Int, instruction: Instruction) -> Id {
   require @size() < slot_count
 
