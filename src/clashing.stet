@@ -3,11 +3,15 @@ part of machine
 
 // Undoes each load that clashes with a store that's about to become certain, oldest first.
 inline fn Machine.undo_clashes(edit self, store: Id) {
-  var loads = @window.loads & ~@window.waiting & @window.younger_than(store)
+  var loads = @loads_started_after(store)
   while @window.oldest_of(loads) is some(load) {
     loads &= ~only(load)
     if @clashes(load, store) { @undo_clash(load) }
   }
+}
+
+inline fn Machine.loads_started_after(self, store: Id) -> Slots {
+  @window.loads & ~@window.waiting & @window.younger_than(store)
 }
 
 inline fn Machine.clashes(self, load: Id, store: Id) -> Bool {
@@ -25,6 +29,12 @@ fn Machine.undo_clash(edit self, load: Id) {
   tally.false_faults += @window.count_faults(undone)
   @window.withdraw(load, undone)
   @cancel(undone)
+}
+
+// Whether a branch used an early load that still has a store before it that isn't certain.
+fn Machine.awaits_stores(self, branch: Id) -> Bool {
+  store = @window.oldest_of(@unplaced) else return false
+  includes(@with_users(@loads_started_after(store)), branch)
 }
 
 // Returns these instructions, and all that have started on their results, at any remove. An early

@@ -362,8 +362,8 @@ inline fn Machine.finish(edit self, id: Id) {
   proof moved_on(earlier, @core(), id)
 }
 
-// A branch that rests on a guess doesn't turn fetch around. If it did, a wrong guess would discard
-// work that never used it.
+// A branch that rests on a guess, or on a load that may yet clash, doesn't turn fetch around. If it
+// did, a wrong value would discard work that never used it.
 inline fn Machine.resolve_branches(edit self) {
   proved require @core().is_sound()
   claim @core().is_sound() and @core().has_resolved_branches()
@@ -382,7 +382,7 @@ inline fn Machine.resolve_branches(edit self) {
     proof @core().look_at(id)
 
     candidates &= ~only(id)
-    if not @is_certain(id) { continue }
+    if not @is_certain(id) or @awaits_stores(id) { continue }
     @turn_around(id)
     return
   }

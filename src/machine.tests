@@ -253,6 +253,31 @@ test "a fault that comes only from a clashing load is dropped, and one that it h
   expect hidden.state.ending == :faulted(:outside_memory, 4)
 }
 
+test "a branch that a stale load sends the other way discards nothing" {
+  // r4 is really 128 on the second pass, but the stale word makes it 0.
+  route = each("add r4, r3, 0", "stw r3, [32]\nldw r4, [32]")
+  branches = "add r7, r0, 64\nbeq r1, r7, skip\nbeq r4, OTHER, skip\ndiv r5, r1, 3\nskip: out r5"
+  body = "ldw r3, [20]\n{route}\n{branches}"
+  misled = after_guessed_store(20, body.replace("OTHER", "r0"))
+  steady = after_guessed_store(20, body.replace("OTHER", "r7"))
+  expect misled.tallies[3].clashes == 1 and misled == steady
+}
+
+// Whether a branch on r4 turns fetch too late to be hidden by the second pass's slow load.
+fn is_turn_late(opening: Str) -> Bool {
+  body = "{opening}\nadd r4, r4, r1\nadd r7, r0, OTHER\nbeq r4, r7, next\nnext:"
+  turned = with_guess(:selective, 8, body.replace("OTHER", "128"), early_loads: true)
+  steady = with_guess(:selective, 8, body.replace("OTHER", "1"), early_loads: true)
+  turned.cycles > steady.cycles
+}
+
+test is_turn_late {
+  "stw r1, [r2]\nldw r4, [20]"                             => true
+  "stw r1, [r2]\nldw r3, [20]\nstw r3, [32]\nldw r4, [32]" => true
+  "stw r1, [r2]\nldw r3, [20]"                             => false
+  "ldw r4, [20]\nstw r1, [r2]"                             => false
+}
+
 // Without this, the two tests of random programs could pass by never guessing.
 test "the random programs meet every kind of event" {
   var rng = random.new(1), tallies = List<Tally>(), fault_count = 0

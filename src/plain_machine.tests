@@ -193,12 +193,20 @@ fn Model.undo_clash(edit self, at: Int) {
   }
 }
 
+// Whether it used an early load, and a store that's older than that load still isn't certain.
+fn Model.awaits_stores(self, at: Int) -> Bool {
+  @tainted_by(load => {
+    load.attempt?.is_early == true
+      and @window.any(store => store.is_uncertain_store() and store.serial < load.serial)
+  }).has(at)
+}
+
 fn Model.check_branches(edit self) {
   for at in 0..@window.size {
     Work { code, index, is_followed, .. } = @window[at]
     if code.op.form != :branch { continue }
     is_taken = (@finished(at) else continue).value == 1
-    if is_taken == is_followed or @is_unsure(at) { continue }
+    if is_taken == is_followed or @is_unsure(at) or @awaits_stores(at) { continue }
     @window[at].is_followed = is_taken
     @discard_after(at, if is_taken { code.k } else { index + 1 })
     return
