@@ -18,7 +18,8 @@ pub fn report_plainly(program: Program, design: Design, limit: Int) -> List<Text
   baseline = time_plainly(program, design, Policy {}, limit).0
   var lines = finish.output.map(value => "out {value}"), tables = List<Text>()
   lines.push(ending_of(program, finish))
-  lines.push("cycles | gained | speedup | guesses | accuracy | repeated | false faults")
+  more = if design.early_loads { " | early | clashes" } else { "" }
+  lines.push("cycles | gained | speedup | guesses | accuracy | repeated | false faults{more}")
   lines.push("no guessing | {baseline}")
 
   for (repair, title) in [
@@ -31,16 +32,20 @@ pub fn report_plainly(program: Program, design: Design, limit: Int) -> List<Text
     repeated = tallies.sum(each => each.repeated)
     false_faults = tallies.sum(each => each.false_faults)
     timing = "{cycles} | {baseline - cycles} | {speedup}x"
-    lines.push("{title} | {timing} | {guesses} | {accuracy(tallies)} | {repeated} | {false_faults}")
+    counts = "{guesses} | {accuracy(tallies)} | {repeated} | {false_faults}"
+    lines.push("{title} | {timing} | {counts}{early_counts(design, tallies)}")
 
     if tallies.any(each => each != Tally {}) {
-      tables.push("{title} | runs | slow | guesses | right | wrong | accuracy | repeated | gained")
+      tables.push(
+        "{title} | runs | slow | guesses | right | wrong | accuracy | repeated | gained{more}"
+      )
     }
 
     for index, tally in tallies {
       if tally == Tally {} { continue }
       without = time_plainly(program, design, Policy { repair, never_guessed: index }, limit).0
-      tables.push("{index}: {program.code[index]} | {counts_of(tally)} | {without - cycles}")
+      ending = "{without - cycles}{early_counts(design, [tally])}"
+      tables.push("{index}: {program.code[index]} | {counts_of(tally)} | {ending}")
     }
   }
 
@@ -61,6 +66,11 @@ fn ending_of(program: Program, finish: Finish) -> Text {
 fn counts_of(tally: Tally) -> Text {
   Tally { runs, slow, guesses, right, wrong, repeated, .. } = tally
   "{runs} | {slow} | {guesses} | {right} | {wrong} | {accuracy([tally])} | {repeated}"
+}
+
+fn early_counts(design: Design, tallies: [Tally]) -> Text {
+  if not design.early_loads { return "" }
+  " | {tallies.sum(each => each.early)} | {tallies.sum(each => each.clashes)}"
 }
 
 fn accuracy(tallies: [Tally]) -> Text {

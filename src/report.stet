@@ -13,7 +13,7 @@ table title(repair: Repair) -> Str {
 pub fn describe(program: Program, study: Study) -> Text {
   var sections: List<Text> = [describe_ending(program, study.baseline.state), compare_trials(study)]
   for trial in study.trials {
-    if not trial.loads.is_empty() { sections.push(describe_loads(program, trial)) }
+    if not trial.loads.is_empty() { sections.push(describe_loads(program, study, trial)) }
   }
 
   sections.join("\n")
@@ -37,27 +37,30 @@ fn describe_ending(program: Program, state: State) -> Text {
 fn compare_trials(study: Study) -> Text {
   baseline = study.baseline.cycles
   var rows: List<List<Text>> = [
-    ["", "cycles", "gained", "speedup", "guesses", "accuracy", "repeated", "false faults"],
+    ["", "cycles", "gained", "speedup", "guesses", "accuracy", "repeated", "false faults"]
+      + early_titles(study),
     ["no guessing", "{baseline}"],
   ]
 
   for Trial { repair, cycles, loads } in study.trials {
-    rows.push([
-      title(repair),
-      "{cycles}",
-      "{baseline - cycles}",
-      "{(F64(baseline) / F64(cycles)).to_fixed(2)}x",
-      "{loads.sum(load => load.tally.guesses)}",
-      accuracy(loads.sum(load => load.tally.right), loads.sum(load => load.tally.wrong)),
-      "{loads.sum(load => load.tally.repeated)}",
-      "{loads.sum(load => load.tally.false_faults)}",
-    ])
+    rows.push(
+      [
+        title(repair),
+        "{cycles}",
+        "{baseline - cycles}",
+        "{(F64(baseline) / F64(cycles)).to_fixed(2)}x",
+        "{loads.sum(load => load.tally.guesses)}",
+        accuracy(loads.sum(load => load.tally.right), loads.sum(load => load.tally.wrong)),
+        "{loads.sum(load => load.tally.repeated)}",
+        "{loads.sum(load => load.tally.false_faults)}",
+      ] + early_cells(study, loads)
+    )
   }
 
   format_rows(rows)
 }
 
-fn describe_loads(program: Program, trial: Trial) -> Text {
+fn describe_loads(program: Program, study: Study, trial: Trial) -> Text {
   var rows: List<List<Text>> = [
     [
       title(trial.repair),
@@ -69,24 +72,37 @@ fn describe_loads(program: Program, trial: Trial) -> Text {
       "accuracy",
       "repeated",
       "gained",
-    ],
+    ] + early_titles(study),
   ]
 
-  for Load { index, tally, gained } in trial.loads {
-    rows.push([
-      "{index}: {program.code[index]}",
-      "{tally.runs}",
-      "{tally.slow}",
-      "{tally.guesses}",
-      "{tally.right}",
-      "{tally.wrong}",
-      accuracy(tally.right, tally.wrong),
-      "{tally.repeated}",
-      "{gained}",
-    ])
+  for load in trial.loads {
+    Load { index, tally, gained } = load
+    rows.push(
+      [
+        "{index}: {program.code[index]}",
+        "{tally.runs}",
+        "{tally.slow}",
+        "{tally.guesses}",
+        "{tally.right}",
+        "{tally.wrong}",
+        accuracy(tally.right, tally.wrong),
+        "{tally.repeated}",
+        "{gained}",
+      ] + early_cells(study, [load])
+    )
   }
 
   format_rows(rows)
+}
+
+// With early loads, every table ends with two more columns.
+fn early_titles(study: Study) -> List<Text> {
+  if study.has_early_loads { ["early", "clashes"] } else { [] }
+}
+
+fn early_cells(study: Study, loads: [Load]) -> List<Text> {
+  if not study.has_early_loads { return [] }
+  ["{loads.sum(load => load.tally.early)}", "{loads.sum(load => load.tally.clashes)}"]
 }
 
 // This rounds down, so that 100.0% means that no guess was wrong.

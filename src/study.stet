@@ -9,10 +9,10 @@ import ./program { Program }
 // `gained` is how many more cycles the run takes if this load is never guessed.
 pub data Load { index: Int, tally: Tally, gained: Int }
 
-// `loads` has each load that was committed or guessed.
+// `loads` has each load that was committed, was guessed or clashed.
 pub data Trial { repair: Repair, cycles: Int, loads: List<Load> }
 
-pub data Study { baseline: Run, trials: List<Trial> }
+pub data Study { baseline: Run, trials: List<Trial>, has_early_loads: Bool = false }
 
 pub fn Study.of(program: Program, design: Design, limit: Int?) -> Study {
   claim meaning.run(program, limit else Int.max_value()).matches(result.baseline.state)
@@ -20,7 +20,7 @@ pub fn Study.of(program: Program, design: Design, limit: Int?) -> Study {
   baseline = machine.run(program, design, Policy {}, limit)
   setup = Setup { program, design, limit, baseline }
   trials = parallel.map(Repair.all, repair => setup.trial(repair))
-  Study { baseline, trials }
+  Study { baseline, trials, has_early_loads: design.early_loads }
 }
 
 type Setup { program: read Program, design: Design, limit: Int?, baseline: read Run }
@@ -36,7 +36,11 @@ fn Setup.trial(self, repair: Repair) -> Trial {
   var guessed = List<Load>(), unguessed = List<Load>()
   for index, tally in tallies {
     load = Load { index, tally, gained: 0 }
-    if tally.guesses > 0 { guessed.push(load) } else if tally.runs > 0 { unguessed.push(load) }
+    if tally.guesses > 0 {
+      guessed.push(load)
+    } else if tally.runs > 0 or tally.clashes > 0 {
+      unguessed.push(load)
+    }
   }
 
   // Only a guessed load needs a run of its own. They're kept apart so that each core gets a share.

@@ -33,3 +33,24 @@ test "the gain goes to the load whose guess earned it, and not to the one that s
   expect unused.tally.right > 0 and unused.gained <= 0
   expect needed.gained == study.baseline.cycles - study.trials[0].cycles and needed.gained > 5000
 }
+
+test "a load that only clashes on a wrong path is listed" {
+  source = """
+    .memory 256
+    .words 64, 8
+    .words 128, 20
+    add r7, r0, 64
+    top: add r1, r1, r9+64
+    ldw r2, [r1]       ; On the second pass, this is guessed to be 8.
+    stw r1, [r2]
+    div r9, r2, -1
+    beq r1, r7, top
+    bne r2, r0, end    ; This always branches, but not until the guess is checked.
+    ldb r3, [20]
+    end: halt
+    """
+
+  study = Study.of(assemble(source), Design { confidence: 0, early_loads: true }, none)
+  expect study.trials[0].loads.last()
+    == Load { index: 7, tally: Tally { repeated: 1, clashes: 1 }, gained: 0 }
+}
