@@ -26,8 +26,8 @@ An emulator of a processor that guesses the values of slow loads, and runs depen
 | runs, slow | The load's committed runs, and how many of them had to wait for memory |
 | guesses | All that were made. One that's thrown away before its check is neither right nor wrong |
 | accuracy | Right guesses as a share of those checked. Discarding drops more unchecked, so it can score higher |
-| repeated | Instructions that had started, and were undone by a wrong guess |
-| false faults | Faults that rested on a wrong guess, and were dropped |
+| repeated | Instructions that had started, and were undone by a wrong guess or a clash |
+| false faults | Faults that rested on a wrong guess or a clashing load, and were dropped |
 | gained | For a run, the cycles saved over no guessing. For a load, how many more the run takes if that load alone is never guessed. It can be negative |
 
 Change the machine with the options that `tmp/main run --help` lists, as in `tmp/main run tmp/list.bin --guesses 16 --confidence 2`. A program that never halts needs `--limit N`. `tmp/main list tmp/list.bin` prints the instructions. In examples/, lookup.s has work that a wrong guess needn't disturb, and scattered.s can't be guessed at all.
@@ -35,6 +35,42 @@ Change the machine with the options that `tmp/main run --help` lists, as in `tmp
 The exit code is 1 if the program faults, 2 for bad input, and 3 if a result can't be written.
 
 One core emulates about 30 million instructions a second. A report takes three runs, and two more for each load that's guessed, which are spread over all cores.
+
+## Early loads
+A load usually waits until every older store is *certain*: its address is known and rests on no guess, and the stores before it are certain too. So guessing does little for a program that stores at guessed addresses. The keys in examples/histogram.s are guessed 99.3% right, and its speedup is 1.00x.
+
+With `--early-loads`, a load waits only until every older store has an address, guessed or not. It's *early* if it starts while one of them isn't certain.
+
+    tmp/main assemble examples/histogram.s -o tmp/histogram.bin
+    tmp/main run tmp/histogram.bin --early-loads
+
+    out 2579
+    out 8310487
+    Halted after 122,971 instructions.
+
+                        cycles  gained  speedup  guesses  accuracy  repeated  false faults  early  clashes
+    no guessing         852576
+    selective repair    145597  706979    5.86x     8079     95.5%      1999             0  23625      134
+    discard later work  142629  709947    5.98x     8157     99.3%      2515             0  23292        0
+
+    selective repair  runs  slow  guesses  right  wrong  accuracy  repeated  gained  early  clashes
+    13: ldb r2, [r1]  8188  8188     8079   7720    359     95.5%      1731  706979   8078        0
+    14: ldw r3, [r2]  8188     1        0      0      0         -         0       0   7668        0
+    17: ldw r5, [0]   8188     2        0      0      0         -       268       0   7879      134
+
+    discard later work  runs  slow  guesses  right  wrong  accuracy  repeated  gained  early  clashes
+    13: ldb r2, [r1]    8188  7899     8157   7780     48     99.3%      2515  709947   7779        0
+    14: ldw r3, [r2]    8188     1        0      0      0         -         0       0   7733        0
+    17: ldw r5, [0]     8188     1        0      0      0         -         0       0   7780        0
+
+When a store becomes certain, a later load that has started *clashes* if it shares a byte with the store, and took its value neither from that store nor from one between them. That undoes the load and all that used its result, which count as `repeated` in its row. Any other load that passed the store is left alone, even if the store's guessed address was wrong. A branch that used an early load doesn't turn fetch until the stores before that load are certain.
+
+| Column | Meaning |
+|-|-|
+| early | The load's committed runs whose last start was early |
+| clashes | Its clashes, on wrong paths too. Discarding has none, since the wrong guess takes the store with it |
+
+The first table has the totals. The runs that measure a load's gain use the option too, and the "no guessing" cycles are the same with it as without.
 
 ## Programs
 There are 16 registers of 32 bits, and r0 is always 0. Arithmetic is unsigned and wraps. Memory is little-endian, and is separate from the code.

@@ -33,6 +33,13 @@ try_example() {
 try_example list 'out 1918935452'
 try_example lookup 'out 4097286'
 try_example scattered 'out 4096'
+try_example histogram 'out 8310487'
+
+# README.md shows these.
+expect_text histogram.txt '1.00x'
+expect_exit 0 "$PROGRAM" run histogram.bin --early-loads
+expect_text out 'out 8310487'
+expect_text out '5.86x'
 
 printf 'div r1, r1, 0\n' > fault.s
 expect_exit 0 "$PROGRAM" assemble fault.s -o fault.bin
