@@ -118,7 +118,8 @@ inline fn Machine.has_ended(self) -> Bool {
   @state.ending is not none or @state.instruction_count >= @limit
 }
 
-fn Machine.run_cycle(edit self) {
+// This is too long to be inlined unasked, and a call in every cycle costs a tenth of the speed.
+inline fn Machine.run_cycle(edit self) {
   proved require @core().is_sound()
   claim @core().is_up_to_date()
   claim @state.ending is not none or @core().is_sound()
