@@ -4,6 +4,7 @@ part of machine
 spec fn Core.has_committed_as(self, earlier: Core) -> Bool {
   @program == earlier.program
     and @limit == earlier.limit
+    and @allows_early_loads == earlier.allows_early_loads
     and @state == earlier.state
     and @window.oldest == earlier.window.oldest
 }

@@ -3,56 +3,144 @@ part of machine
 
 // Undoes each load that clashes with a store that's about to become certain, oldest first.
 inline fn Machine.undo_clashes(edit self, store: Id) {
+  proved require @core().is_sound(), @core().is_becoming_certain(store)
+  claim @core().is_sound() and @core().is_becoming_certain(store)
+  claim every load in store + 1..@window.next { not @core().clashes(load, store) }
+
   var loads = @loads_started_after(store)
   while @window.oldest_of(loads) is some(load) {
+    invariant @core().is_sound() and @core().is_becoming_certain(store)
+    invariant every id in @window.oldest..@window.oldest + slot_count {
+      if has(loads, id) {
+        store < id < @window.next and @core().work(id).instruction.op.form == :load
+      } else {
+        not @core().clashes(id, store)
+      }
+    }
+
     loads &= ~only(load)
-    if @clashes(load, store) { @undo_clash(load) }
+    if @clashes(load, store) { @undo_clash(load, proof_only(store)) }
   }
 }
 
 inline fn Machine.loads_started_after(self, store: Id) -> Slots {
+  proved require @window.oldest <= store
+  claim every id in @window.oldest..@window.oldest + slot_count {
+    has(result, id) == (store < id and @core().has_started_load(id))
+  }
+
   @window.loads & ~@window.waiting & @window.younger_than(store)
 }
 
 inline fn Machine.clashes(self, load: Id, store: Id) -> Bool {
+  proved require @window.oldest <= store < load < @window.next
+  proved require @core().work(load).instruction.op.form == :load
+  claim result == @core().clashes(load, store)
+
   not includes(@window.waiting, load)
     and @window.entries[slot_of(load)].outcome.fault is none
     and @feeders[slot_of(load)] < store
     and @access_of(load).overlaps(@access_of(store))
 }
 
-fn Machine.undo_clash(edit self, load: Id) {
+fn Machine.undo_clash(edit self, load: Id, store: ProofOnly<Id>) {
+  spec earlier = (old self).core()
+
+  // Passing a store isn't enough to be undone, and without early loads, no load is.
+  proved require earlier.is_sound(),
+    earlier.is_becoming_certain(store),
+    earlier.clashes(load, store)
+  claim earlier.allows_early_loads
+  claim @core().is_sound()
+    and @window.oldest == old @window.oldest
+    and @window.next == old @window.next
+
+  // The load and all that rests on it wait again, with no value, guess or timer left from their
+  // last try. Nothing else changes.
+  claim every id in @window.oldest..@window.next {
+    was = earlier.work(id)
+    @core().work(id) == if id == load or earlier.rests_on(id, load) { was.restarted() } else { was }
+  }
+
+  claim @core().is_becoming_certain(store) and not @core().clashes(load, store)
+  claim every id in @window.oldest..@window.next {
+    if @core().clashes(id, store) { earlier.clashes(id, store) }
+  }
+
+  proof earlier.look_at(load)
   undone = @with_users(only(load))
+  proof earlier.users_of_one(load, undone)
+  proof earlier.spread_is_self_contained(only(load), undone)
   edit tally = @tallies[@window.entries[slot_of(load)].index]
   tally.clashes += 1
   tally.repeated += undone.count_ones()
   tally.false_faults += @window.count_faults(undone)
   @window.withdraw(load, undone)
+  spec withdrawn = @core()
+  prove every id in @window.oldest..@window.oldest + slot_count {
+    was = earlier.work(id)
+    withdrawn.work(id)
+      == if has(undone, id) { Work { ..was, is_waiting: true, is_usable: false } } else { was }
+  } by {
+    unfold withdrawn.work(id)
+    unfold earlier.work(id)
+    prove (place(id) == place(load)) == (id == load)
+  }
+
   @cancel(undone)
+  proof clash_undone(earlier, @core(), store, undone)
 }
 
 // Whether a branch used an early load that still has a store before it that isn't certain.
 fn Machine.awaits_stores(self, branch: Id) -> Bool {
+  proved require @core().is_sound(), @window.oldest <= branch < @window.next
+  proved require @core().work(branch).instruction.op.form == :branch
+  claim result == @core().awaits_stores(branch)
+  claim if result { @core().may_be_undone(branch) }
+
+  prove every id in @window.oldest..@window.next {
+    @core().work(id).is_unplaced == has(@unplaced, id)
+  }
+
   store = @window.oldest_of(@unplaced) else return false
-  includes(@with_users(@loads_started_after(store)), branch)
+  loads = @loads_started_after(store)
+  users = @with_users(loads)
+  proof @core().users_await_stores(store, loads, users, branch)
+  includes(users, branch)
 }
 
 // Returns these instructions, and all that have started on their results, at any remove. An early
 // load has no bit in the masks, so this follows the operands and the feeders.
 fn Machine.with_users(self, sources: Slots) -> Slots {
+  proved require @core().is_sound()
+  claim @core().has_spread(sources, result)
+
   var found = sources
   first = @window.oldest_of(sources) else return found
   for id in first + 1..@window.next {
-    if includes(@window.waiting, id) { continue }
-    Entry { a_producer, b_producer, .. } = @window.entries[slot_of(id)]
-    if @is_among(found, a_producer)
-        or @is_among(found, b_producer)
-        or @is_among(found, @feeders[slot_of(id)]) {
-      found |= only(id)
+    invariant every each in @window.oldest..@window.oldest + slot_count {
+      has(found, each) == (has(sources, each) or (each < id and @core().reads_from(each, found)))
     }
+
+    invariant every each in @window.oldest..first { not has(found, each) }
+
+    proof @core().reads_only_older(found, id)
+    if @reads_from(id, found) { found |= only(id) }
   }
 
   found
+}
+
+inline fn Machine.reads_from(self, id: Id, slots: Slots) -> Bool {
+  proved require @core().is_sound(), @window.oldest <= id < @window.next
+  claim result == @core().reads_from(id, slots)
+
+  proof @core().look_at(id)
+  if includes(@window.waiting, id) { return false }
+  Entry { a_producer, b_producer, .. } = @window.entries[slot_of(id)]
+  @is_among(slots, a_producer)
+    or @is_among(slots, b_producer)
+    or @is_among(slots, @feeders[slot_of(id)])
 }
 
 // A committed instruction is in no set, though a later one may have its slot.

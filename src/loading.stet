@@ -8,25 +8,45 @@ inline fn Machine.place_stores(edit self) {
   claim @core().is_sound()
 
   while @window.oldest_of(@unplaced) is some(id) {
+    invariant @core().is_sound()
+
+    proof @core().look_at(id)
     entry = @window.entries[slot_of(id)]
     if not (@window.has_value(entry.a_producer) and @is_certain(entry.a_producer)) { return }
     @undo_clashes(id)
-    spec earlier = @core()
-    proof earlier.look_at(id)
-    @window.set_outcome(id, Outcome { ..entry.outcome, address: @access_of(id).address })
-    @unplaced &= ~only(id)
-    proof placed(earlier, @core(), id)
+    @place_store(id)
+  }
+}
+
+inline fn Machine.place_store(edit self, id: Id) {
+  spec earlier = (old self).core()
+  proved require earlier.is_sound(), earlier.is_becoming_certain(id)
+
+  // No load is left with a stale value.
+  proved require every load in id + 1..@window.next { not earlier.clashes(load, id) }
+  claim @core().is_sound()
+
+  proof earlier.look_at(id)
+  outcome = @window.entries[slot_of(id)].outcome
+  @window.set_outcome(id, Outcome { ..outcome, address: @access_of(id).address })
+  @unplaced &= ~only(id)
+  proof {
+    unfold earlier.work(id)
+    unfold @core().work(id)
+    placed(earlier, @core(), id)
   }
 }
 
 // Returns the loads that have to wait, since an older store might write what they read.
 inline fn Machine.held_loads(self) -> Slots {
   claim every id in @window.oldest..@window.next {
-    if has(@window.loads, id) { has(result, id) or @core().follows_placed_stores(id) }
+    if has(@window.loads, id) { has(result, id) or @core().may_load(id) }
   }
 
   var stores = @unplaced
   while @window.oldest_of(stores) is some(store) {
+    invariant @design.early_loads or stores == @unplaced
+
     if not (@design.early_loads and @window.has_value(@window.entries[slot_of(store)].a_producer)) {
       return @window.loads & @window.younger_than(store)
     }
@@ -39,6 +59,8 @@ inline fn Machine.held_loads(self) -> Slots {
 
 // Returns the bytes that a load or a store touches, by the value that its address register has now.
 inline fn Machine.access_of(self, id: Id) -> Access {
+  claim result == Access.by(@core().work(id).instruction.op, @core().address_of(id))
+
   Entry { instruction, a_producer, .. } = @window.entries[slot_of(id)]
   Access.by(instruction.op, @operand(a_producer, instruction.a) +% instruction.k)
 }
@@ -58,7 +80,7 @@ inline fn Machine.store_feeding(self, load: Id, access: Access) -> Id? {
   }
 
   claim every other in @window.oldest..load {
-    if @core().work(other).overlaps(access.address, access.size()) {
+    if @core().work(other).is_sure_to_overlap(access.address, access.size()) {
       result is some(store) and other <= store
     }
   }
@@ -70,7 +92,9 @@ inline fn Machine.store_feeding(self, load: Id, access: Access) -> Id? {
     }
 
     invariant every other in @window.oldest..load {
-      if @core().work(other).overlaps(access.address, access.size()) { has(stores, other) }
+      if @core().work(other).is_sure_to_overlap(access.address, access.size()) {
+        has(stores, other)
+      }
     }
 
     proof unfold @core().work(store)
@@ -83,9 +107,10 @@ inline fn Machine.store_feeding(self, load: Id, access: Access) -> Id? {
 
 // Returns how long the load takes, or none if it has to wait for a store.
 inline fn Machine.execute_load(edit self, id: Id, access: Access) -> Delay? {
-  proved require @window.oldest <= id < @window.next,
+  proved require @core().is_sound(),
+    @window.oldest <= id < @window.next,
     @core().work(id) == @core().work(id).without_result()
-  proved require @core().work(id).instruction.op.form == :load, @core().follows_placed_stores(id)
+  proved require @core().work(id).instruction.op.form == :load
   proved require access == Access.by(@core().work(id).instruction.op, @core().address_of(id))
   claim if result is none {
     @core() == (old self).core()
@@ -115,10 +140,9 @@ inline fn Machine.execute_load(edit self, id: Id, access: Access) -> Delay? {
     return 1
   }
 
-  prove every other in @window.oldest..id { not earlier.work(other).is_unplaced }
-
   if @store_feeding(id, access) is some(store) {
     if not @window.has_value(store) { return none }
+    proof earlier.started_store_has_address(store)
     value = try access.read_from(@stored_by(store), @window.entries[slot_of(store)].outcome.value)
     @record(id, Outcome { value }, store)
     return hit_cycles

@@ -1,6 +1,14 @@
 // The processor. It fetches along predicted branches, starts instructions as their operands come,
 // oldest first, and commits them in program order.
-part guessing, loading, clashing, soundness, changes, proofs/steps, proofs/masks, proofs/commits
+part guessing
+part loading
+part clashing
+part soundness
+part changes
+part proofs/steps
+part proofs/masks
+part proofs/clashes
+part proofs/commits
 
 import ./cache { Cache }
 import ./design { Delay, Design, hit_cycles }
@@ -204,8 +212,7 @@ inline fn Machine.start_ready(edit self) {
     invariant @core().is_sound()
     invariant every each in @window.oldest..@window.oldest + slot_count {
       if has(candidates, each) {
-        has(@window.ready, each)
-          and (not has(@window.loads, each) or @core().follows_placed_stores(each))
+        has(@window.ready, each) and (not has(@window.loads, each) or @core().may_load(each))
       }
     }
 
@@ -217,7 +224,7 @@ inline fn Machine.start_ready(edit self) {
 // Returns false if it's a load that has to wait for a store.
 inline fn Machine.try_start(edit self, id: Id) -> Bool {
   proved require @core().is_sound(), @window.oldest <= id < @window.next, has(@window.ready, id)
-  proved require if has(@window.loads, id) { @core().follows_placed_stores(id) }
+  proved require if has(@window.loads, id) { @core().may_load(id) }
   claim @core().is_sound()
   claim @window.oldest == old @window.oldest and @window.next == old @window.next
   claim @window.loads == old @window.loads and @unplaced == old @unplaced
@@ -283,11 +290,9 @@ inline fn Machine.operand(self, producer: Id, register: Register) -> u32 {
 
 // Works out an instruction's outcome, and returns how long that takes, or none if it can't start.
 inline fn Machine.execute(edit self, id: Id) -> Delay? {
-  proved require @window.oldest <= id < @window.next,
+  proved require @core().is_sound(),
+    @window.oldest <= id < @window.next,
     @core().work(id) == @core().work(id).without_result()
-  proved require if @core().work(id).instruction.op.form == :load {
-    @core().follows_placed_stores(id)
-  }
 
   claim if result is none {
     @core() == (old self).core()
@@ -376,7 +381,7 @@ inline fn Machine.resolve_branches(edit self) {
       if has(candidates, each) {
         work.is_mispredicted
       } else {
-        not work.is_mispredicted or work.mask != 0
+        not work.is_mispredicted or @core().may_be_undone(each)
       }
     }
 
@@ -396,8 +401,9 @@ inline fn Machine.turn_around(edit self, branch: Id) {
     earlier.has_started(branch),
     earlier.work(branch).is_mispredicted
 
-  // No guess sent the branch that way, so a wrong one can't discard independent work through it.
-  proved require earlier.work(branch).mask == 0
+  // No guess sent the branch that way, and no load that may yet clash, so neither can discard
+  // independent work through it.
+  proved require earlier.work(branch).mask == 0, not earlier.awaits_stores(branch)
   claim @core().is_sound() and @window.oldest == old @window.oldest and @window.next == branch + 1
   claim not @core().work(branch).is_mispredicted
   claim every kept in @window.oldest..branch { @core().work(kept) == earlier.work(kept) }

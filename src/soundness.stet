@@ -7,6 +7,7 @@ import ./meaning
 spec data Core {
   program: Program,
   limit: Int,
+  allows_early_loads: Bool,
   state: State,
   window: Window,
   guesses: Guesses,
@@ -23,6 +24,7 @@ spec fn Machine.core(self) -> Core {
   Core {
     program: @program,
     limit: @limit,
+    allows_early_loads: @design.early_loads,
     state: @state,
     window: @window,
     guesses: @guesses,
@@ -89,6 +91,8 @@ spec fn Work.without_result(self) -> Work {
   }
 }
 
+spec fn Work.restarted(self) -> Work { Work { ..@without_result(), is_waiting: true } }
+
 spec fn Work.is_vacant(self) -> Bool {
   self == @without_result() and not @is_waiting and not @is_unplaced
 }
@@ -112,7 +116,11 @@ spec fn Core.is_sound(self) -> Bool {
 }
 
 spec fn Core.is_sound_at(self, id: Int) -> Bool {
-  @has_exact_mask(id) and @has_current_outcome(id) and @is_placed_for_good(id) and @is_on_path(id)
+  @has_exact_mask(id)
+    and @has_current_outcome(id)
+    and @is_placed_for_good(id)
+    and @keeps_order(id)
+    and @is_on_path(id)
 }
 
 // The permanent state is that of running the committed instructions one at a time.
@@ -145,7 +153,11 @@ spec fn Work.has_gone_the_other_way(self) -> Bool {
 }
 
 spec fn Core.has_resolved_branches(self) -> Bool {
-  every id in @window.oldest..@window.next { not @work(id).is_mispredicted or @work(id).mask != 0 }
+  every id in @window.oldest..@window.next { not @work(id).is_mispredicted or @may_be_undone(id) }
+}
+
+spec fn Core.may_be_undone(self, id: Int) -> Bool {
+  @work(id).mask != 0 or (@allows_early_loads and not @follows_placed_stores(id))
 }
 
 // A result's mask is its own guess, and the guesses of its operands and of the store that fed it.
@@ -191,7 +203,7 @@ spec fn Core.has_current_outcome(self, id: Int) -> Bool {
 
 spec fn Core.address_of(self, id: Int) -> u32 { meaning.word(@a_of(id) + @work(id).instruction.k) }
 
-// Once loads may pass a store, no repair can change its address.
+// Once a store is certain, no repair can change its address.
 spec fn Core.is_placed_for_good(self, id: Int) -> Bool {
   work = @work(id)
   work.instruction.op.form != :store
@@ -201,7 +213,17 @@ spec fn Core.is_placed_for_good(self, id: Int) -> Bool {
       and work.outcome.address == @address_of(id))
 }
 
-// A load has, or is about to get from memory, the bytes that the last store before it leaves there.
+// Stores become certain in order, and a load only gets ahead of that if early loads are allowed.
+spec fn Core.keeps_order(self, id: Int) -> Bool {
+  work = @work(id)
+  is_placed_store = work.instruction.op.form == :store and not work.is_unplaced
+  is_plain_load =
+    work.instruction.op.form == :load and not work.is_waiting and not @allows_early_loads
+  if is_placed_store or is_plain_load { @follows_placed_stores(id) } else { true }
+}
+
+// A load has, or is about to get from memory, the bytes that the last store before it leaves there,
+// unless it has passed one that isn't certain yet.
 spec fn Core.has_current_load(self, id: Int) -> Bool {
   opaque
   @is_right_load(id, @work(id))
@@ -217,7 +239,7 @@ spec fn Core.is_right_load(self, id: Int, work: Work) -> Bool {
     and work.true_value() == @value_fed(feeder, op, at)
     and (feeder < @window.oldest or @work(feeder).covers(at, meaning.size_of(op)))
     and every other in @window.oldest..id {
-      other <= feeder or @work(other).stays_off(at, meaning.size_of(op))
+      other <= feeder or not @work(other).is_sure_to_overlap(at, meaning.size_of(op))
     }
 }
 
@@ -236,19 +258,51 @@ spec fn Work.covers(self, at: Int, size: Int) -> Bool {
     and meaning.writes(@instruction.op, @outcome, at + size - 1)
 }
 
-spec fn Work.overlaps(self, at: Int, size: Int) -> Bool {
+// Whether it's a certain store that writes any of these bytes.
+spec fn Work.is_sure_to_overlap(self, at: Int, size: Int) -> Bool {
   @instruction.op.form == :store
+    and not @is_unplaced
     and @outcome.address < at + size
     and at < @outcome.address + meaning.size_of(@instruction.op)
 }
 
-// Whether it's sure to write none of these bytes.
-spec fn Work.stays_off(self, at: Int, size: Int) -> Bool {
-  not @is_unplaced and not @overlaps(at, size)
+spec fn Core.follows_placed_stores(self, id: Int) -> Bool {
+  every other in @window.oldest..id { not @work(other).is_unplaced }
 }
 
-spec fn Core.follows_placed_stores(self, id: Int) -> Bool {
-  every other in @window.oldest..id { not has(@unplaced, other) }
+spec fn Core.may_load(self, id: Int) -> Bool { @allows_early_loads or @follows_placed_stores(id) }
+
+// Whether it's the oldest store that isn't placed, and has an address that rests on no guess.
+spec fn Core.is_becoming_certain(self, store: Int) -> Bool {
+  work = @work(store)
+  @window.oldest <= store < @window.next
+    and work.is_unplaced
+    and @follows_placed_stores(store)
+    and @has_value(work.a_producer)
+    and @mask_of(work.a_producer) == 0
+}
+
+// Whether a later load has started without a fault, shares a byte with the store, and took its
+// value neither from that store nor from one between them.
+spec fn Core.clashes(self, load: Int, store: Int) -> Bool {
+  Work { instruction, outcome, feeder, .. } = @work(load)
+  store < load
+    and @has_started_load(load)
+    and outcome.fault is none
+    and feeder < store
+    and @address_of(store) < @address_of(load) + meaning.size_of(instruction.op)
+    and @address_of(load) < @address_of(store) + meaning.size_of(@work(store).instruction.op)
+}
+
+spec fn Core.has_started_load(self, id: Int) -> Bool {
+  @has_started(id) and @work(id).instruction.op.form == :load
+}
+
+// Whether it rests on a load that has a store before it that isn't certain yet.
+spec fn Core.awaits_stores(self, id: Int) -> Bool {
+  any load in @window.oldest..id {
+    @has_started_load(load) and @rests_on(id, load) and not @follows_placed_stores(load)
+  }
 }
 
 // Whether an instruction's mask has another load's guess.
@@ -273,10 +327,26 @@ spec fn Core.rests_on(self, id: Int, load: Int) -> Bool {
     or (feeder < id and @rests_on(feeder, load))
 }
 
+// Whether an instruction has started on a value that came straight from one of these.
+spec fn Core.reads_from(self, id: Int, slots: Slots) -> Bool {
+  Work { a_producer, b_producer, feeder, .. } = @work(id)
+  @has_started(id)
+    and ((@window.oldest <= a_producer < id and has(slots, a_producer))
+      or (@window.oldest <= b_producer < id and has(slots, b_producer))
+      or (@window.oldest <= feeder < id and has(slots, feeder)))
+}
+
+// Whether `found` is the sources and all that read from it.
+spec fn Core.has_spread(self, sources: Slots, found: Slots) -> Bool {
+  every id in @window.oldest..@window.oldest + slot_count {
+    has(found, id) == (has(sources, id) or @reads_from(id, found))
+  }
+}
+
 // What an instruction should be like once a load's wrong guess has been repaired.
 spec fn Core.repaired(self, id: Int, load: Int) -> Work {
   work = @work(id)
-  if @has_used(id, load) { return Work { ..work.without_result(), is_waiting: true } }
+  if @has_used(id, load) { return work.restarted() }
   if id != load { return work }
   Work { ..work, outcome: Outcome { value: work.reply }, is_usable: false, is_running: true }
 }

@@ -37,6 +37,8 @@ proof fn oldest_committed(earlier: Core, later: Core) {
   spec oldest = earlier.window.oldest
 
   require earlier.is_sound(), earlier.has_started(oldest), earlier.work(oldest).mask == 0
+  require not earlier.work(oldest).is_unplaced,
+    later.allows_early_loads == earlier.allows_early_loads
   require later.window.oldest == oldest + 1, later.window.next == earlier.window.next
   require every id in oldest + 1..oldest + slot_count { later.work(id) == earlier.work(id) }
   require later.work(oldest + slot_count).is_vacant()
@@ -78,6 +80,7 @@ proof fn load_survives_commit(earlier: Core, later: Core, id: Int) {
   spec oldest = earlier.window.oldest
 
   require earlier.has_current_load(id), oldest < id, later.window.oldest == oldest + 1
+  require not earlier.work(oldest).is_unplaced
   require later.has_memory_after(earlier),
     later.a_of(id) == earlier.a_of(id),
     earlier.work(id).feeder < id

@@ -60,16 +60,11 @@ proof fn one_changed(earlier: Core, later: Core, id: Int) {
   }
 }
 
-spec fn Core.has_started_load(self, id: Int) -> Bool {
-  @has_started(id) and @work(id).instruction.op.form == :load
-}
-
-// It's the same instruction, and if it was a placed store, it still is, at the same address.
+// It's the same instruction, and if it's a placed store, it was before, at the same address.
 spec fn Work.has_footprint_of(self, was: Work) -> Bool {
   @instruction == was.instruction
-    and (was.is_unplaced
-      or (not @is_unplaced
-        and (@instruction.op.form != :store or @outcome.address == was.outcome.address)))
+    and @is_unplaced == was.is_unplaced
+    and (@is_unplaced or @instruction.op.form != :store or @outcome.address == was.outcome.address)
 }
 
 // A load stays right while its address, its feeder and the stores that it passed stay as they are.
@@ -127,6 +122,7 @@ proof fn guessed(earlier: Core, recorded: Core, later: Core, id: Int) {
 proof fn started(earlier: Core, executed: Core, later: Core, id: Int) {
   require earlier.is_sound(), executed.has_executed(earlier, id)
   require has(earlier.window.ready, id)
+  require if earlier.work(id).instruction.op.form == :load { earlier.may_load(id) }
   require later.is_step_of(executed, id), later.work(id) == executed.launched(id)
   claim later.is_sound()
 
@@ -201,8 +197,8 @@ proof fn placed(earlier: Core, later: Core, id: Int) {
   spec was = earlier.work(id)
   spec address = meaning.word(earlier.a_of(id) + was.instruction.k)
 
-  require earlier.is_sound(), later.is_step_of(earlier, id), was.is_unplaced
-  require earlier.has_value(was.a_producer), earlier.mask_of(was.a_producer) == 0
+  require earlier.is_sound(), later.is_step_of(earlier, id), earlier.is_becoming_certain(id)
+  require every load in id + 1..earlier.window.next { not earlier.clashes(load, id) }
   require later.work(id)
     == Work { ..was, is_unplaced: false, outcome: Outcome { ..was.outcome, address } }
 
@@ -216,7 +212,16 @@ proof fn placed(earlier: Core, later: Core, id: Int) {
     earlier.state.memory.size,
   )
   others_are_alike(earlier, later, id)
-  one_changed(earlier, later, id)
+  prove if not was.is_waiting { later.work(id).outcome == was.outcome }
+  unfold earlier.is_sound()
+  unfold later.is_sound()
+  prove every other in later.window.oldest..later.window.next { later.is_sound_at(other) } by {
+    prove earlier.is_sound_at(other)
+    prove other == id
+      or earlier.work(other).is_waiting
+      or (later.a_of(other) == earlier.a_of(other) and later.b_of(other) == earlier.b_of(other))
+    if earlier.has_started_load(other) { load_survives_placing(earlier, later, id, other) }
+  }
 }
 
 // A guess's bit leaves every mask.
