@@ -9,6 +9,7 @@ inline fn Machine.undo_clashes(edit self, store: Id) {
 
   var loads = @loads_started_after(store)
   while @window.oldest_of(loads) is some(load) {
+    // A clash only undoes work after the store, so it can't take the store's address away.
     invariant @core().is_sound() and @core().is_becoming_certain(store)
     invariant every id in @window.oldest..@window.oldest + slot_count {
       if has(loads, id) {
@@ -85,6 +86,11 @@ fn Machine.undo_clash(edit self, load: Id, store: ProofOnly<Id>) {
     unfold withdrawn.work(id)
     unfold earlier.work(id)
     prove (place(id) == place(load)) == (id == load)
+
+    // The window speaks of slots, and not of ids.
+    prove has(undone, id) == has(undone, place(id))
+    prove has(@window.waiting, id) == (has(earlier.window.waiting, id) or has(undone, id))
+    prove has(@window.usable, id) == (has(earlier.window.usable, id) and not has(undone, id))
   }
 
   @cancel(undone)

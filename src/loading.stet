@@ -32,7 +32,6 @@ inline fn Machine.place_store(edit self, id: Id) {
   @unplaced &= ~only(id)
   proof {
     unfold earlier.work(id)
-    unfold @core().work(id)
     placed(earlier, @core(), id)
   }
 }

@@ -251,10 +251,6 @@ inline fn Machine.launch(edit self, id: Id, cycles: Delay) {
   @window.start(id)
   @timers.set(id, @now, cycles)
   @is_active = true
-  proof {
-    unfold earlier.work(id)
-    unfold @core().work(id)
-  }
 }
 
 inline fn Machine.inherit_guesses(edit self, id: Id, producer: Id) {
@@ -547,13 +543,10 @@ inline fn Machine.commit_oldest(edit self) {
   @slow_loads &= ~only(id)
   @window.remove_oldest()
   @is_active = true
-  prove every kept in id + 1..id + slot_count { @core().work(kept) == earlier.work(kept) } by {
-    unfold @core().work(kept)
-    prove place(kept) != place(id)
-  }
+  prove every kept in id + 1..id + slot_count { @core().work(kept) == earlier.work(kept) }
 
   // Its slot is now the ring's last, and is empty.
-  prove @core().work(id + slot_count).is_vacant() by { unfold @core().work(id + slot_count) }
+  prove @core().work(id + slot_count).is_vacant()
   proof if entry.outcome.fault is none { oldest_committed(earlier, @core()) }
 }
 

@@ -13,7 +13,6 @@ proof fn Core.users_are_found(self, sources: Slots, found: Slots, source: Int, i
   decreases max(id - source, 0)
   claim if @rests_on(id, source) { source < id and @has_started(id) and has(found, id) }
 
-  unfold @rests_on(id, source)
   Work { a_producer, b_producer, feeder, .. } = @work(id)
   if id > source {
     if a_producer < id { @users_are_found(sources, found, source, a_producer) }
@@ -51,8 +50,6 @@ proof fn Core.found_are_users(self, sources: Slots, found: Slots, id: Int) {
     and has(sources, source)
     and (source == id or @rests_on(id, source))
 
-  unfold @origin(sources, found, id)
-  unfold @rests_on(id, source)
   Work { a_producer, b_producer, feeder, .. } = @work(id)
   if @window.oldest <= a_producer < id and has(found, a_producer) {
     @found_are_users(sources, found, a_producer)
@@ -74,7 +71,6 @@ proof fn Core.users_of_one(self, load: Id, found: Slots) {
       and (not has(found, id) or (load <= id and @has_started(id)))
   } by {
     @users_are_found(only(load), found, load, id)
-    if has(found, id) { @found_are_users(only(load), found, id) }
   }
 }
 
@@ -93,8 +89,9 @@ proof fn Core.users_await_stores(self, store: Int, loads: Slots, found: Slots, i
 
   if has(found, id) {
     @found_are_users(loads, found, id)
+
+    // This is the early load that it waits for.
     load = @origin(loads, found, id)
-    @look_at(load)
     prove @has_started_load(load) and @rests_on(id, load) and not @follows_placed_stores(load)
   } else {
     prove every load in @window.oldest..id {
@@ -119,10 +116,8 @@ proof fn Core.spread_is_self_contained(self, sources: Slots, found: Slots) {
     @look_at(@id_in(load))
     prove @work(@id_in(load)).own_guess == @guesses.own[load]
     prove @work(@id_in(user)).mask == @guesses.masks[user]
-    prove has(found, @id_in(load))
     @masks_are_truthful(@id_in(user), @id_in(load))
     @users_are_found(sources, found, @id_in(load), @id_in(user))
-    prove has(found, @id_in(user))
   }
 }
 
@@ -183,9 +178,6 @@ proof fn load_survives_placing(earlier: Core, later: Core, store: Int, id: Int) 
   require earlier.work(id).feeder != store or later.work(store).outcome == was.outcome
 
   claim later.has_current_load(id)
-
-  unfold earlier.has_current_load(id)
-  unfold later.has_current_load(id)
 }
 
 proof fn Core.started_store_has_address(self, store: Int) {
