@@ -39,3 +39,31 @@ awk 'BEGIN { for (i = 0; i < 500000; i++) print "ldb r2, [" i "]\nadd r1, r1, r2
 "$PROGRAM" assemble long.s -o long.bin
 "$PROGRAM" run long.bin > report
 grep -qx 'out 500000' report
+
+# Half of the rows have the key 4, and the last load clashes when a guess misses that.
+cat > count.s <<'END'
+        .memory 0x1000000
+        add r9, r0, 0x1000000
+fill:   and r2, r1, 0x1000
+        shr r2, r2, 10
+        stw r2, [r1]
+        add r1, r1, 64
+        blt r1, r9, fill
+        add r1, r0, 64
+scan:   ldw r2, [r1]
+        ldw r3, [r2]
+        add r3, r3, 1
+        stw r3, [r2]
+        ldw r4, [4]
+        add r1, r1, 64
+        blt r1, r9, scan
+        out r4
+END
+"$PROGRAM" assemble count.s -o count.bin
+largest='--width 64 --guesses 16 --miss-cycles 1000 --refetch-cycles 1000 --repair-cycles 1000'
+"$PROGRAM" run count.bin $largest > report
+"$PROGRAM" run count.bin $largest --early-loads > early
+grep -qx 'out 131072' early
+[ "$(awk '/^no guessing/ { print $3 }' early)" -eq "$(awk '/^no guessing/ { print $3 }' report)" ]
+[ "$(awk '/^selective repair/ { print $NF; exit }' early)" -gt 0 ]
+[ "$(awk '/^discard later work/ { print $NF; exit }' early)" -eq 0 ]
