@@ -229,6 +229,11 @@ test "a load clashes even if its value is the same" {
   expect after_guessed_store(20, "ldb r3, [23]").tallies[3].clashes == 1
 }
 
+test "a load that faults doesn't clash" {
+  early = after_guessed_store(20, "shr r3, r1, 7\nldw r4, [r3+20]")
+  expect early.state.ending == :faulted(:misaligned, 4) and early.tallies[4].clashes == 0
+}
+
 test "a load that a later store fed doesn't clash" {
   expect after_guessed_store(20, "stw r0, [20]\nldw r3, [20]").tallies[4]
     == Tally { runs: 2, early: 1 }
@@ -275,6 +280,7 @@ test is_turn_late {
   "stw r1, [r2]\nldw r4, [20]"                             => true
   "stw r1, [r2]\nldw r3, [20]\nstw r3, [32]\nldw r4, [32]" => true
   "stw r1, [r2]\nldw r3, [20]"                             => false
+  "stw r1, [r2]\nldw r3, [20]\ndiv r4, r1, -1"             => false
   "ldw r4, [20]\nstw r1, [r2]"                             => false
 }
 
