@@ -101,17 +101,20 @@ NOTES.md has the finer points of the timing.
 
 ## What's proved, and what's tested
 `stet prove` proves these, for every program and every machine:
-- **Guessing never changes what a program does.** With either repair or none, a run that ends or reaches its limit has the output, registers, memory, instruction count and ending of running it one instruction at a time, as src/meaning.stet defines. So a fault that comes only from a wrong guess is never delivered, and a real one always is.
+- **Guessing never changes what a program does.** With either repair or none, and with or without early loads, a run that ends or reaches its limit has the output, registers, memory, instruction count and ending of running it one instruction at a time, as src/meaning.stet defines. So a fault that comes only from a wrong guess or a clashing load is never delivered, and a real one always is.
 - **No result becomes permanent while it depends on a guess.** Only an instruction whose mask is empty is committed. Its mask is exactly its own guess and the masks of its operands and of the store that fed it, and each operand comes from its register's last writer. A guess isn't due to be checked before its cache line arrives.
-- **Selective repair repeats just the work that used a wrong value,** directly or through other registers and memory. That work waits again, and its old values, guesses and faults can't be used or delivered. Other work goes on as it was, and a right guess undoes nothing. A wrong guess's bit is freed only after its repair. The only other thing that undoes work is a mispredicted branch that rests on no guess.
+- **Nothing that an early load gave becomes permanent, or is delivered as a fault, before the older stores are certain.** Instructions commit in order, and a store commits only once it's certain. It becomes certain only when its address rests on no guess, the older stores are certain, and no load that clashes with it is left.
+- **Selective repair repeats just the work that used a wrong value,** directly or through other registers and memory. That work waits again, and its old values, guesses and faults can't be used or delivered. Other work goes on as it was, and a right guess undoes nothing. A wrong guess's bit is freed only after its repair.
+- **A clash undoes just the load and the work that used its result,** in the same way. It happens only with `--early-loads`, and only to a load that clashes with a store that's becoming certain. Apart from a wrong guess and a clash, the only thing that undoes work is a mispredicted branch that rests on no guess, and on no load that follows a store that isn't certain.
 - **A load is guessed only if it's slow and has earned confidence.** Its cache line is missing or won't arrive in the time of a hit, and the last `--confidence` steps in its history have fitted one pattern since that history last lost confidence. The predictor's answer is the last value, stepped on through the pattern that has the longest streak.
 - **No file can crash the reader of byte programs,** or keep it busy forever, and it accepts a file exactly when its header, sizes and branch targets are right and its instructions decode. The program that it returns has just the file's memory size, instructions and data. A valid instruction's bytes read back as that instruction, and no other bytes decode.
 
-The proofs about a run stop there. They don't say that the machine never stalls or panics, that it ever guesses, or how long anything takes. src/soundness.stet has what each of its steps keeps true, and src/proofs/ has the lemmas.
+The proofs about a run stop there. They don't say that the machine never stalls or panics, that it ever guesses or starts a load early, or how long anything takes. src/soundness.stet has what each of its steps keeps true, and src/proofs/ has the lemmas.
 
 The rest is only tested:
 - **Every cycle count and every number in the report.** On random programs, the cycles, the counts, each load's gain and the printed report are compared with those of a slow machine that has no masks, and follows the values that were really used. The cycles and counts are also compared on the default machine, on machines whose delays reach 1000 cycles, and on code of any shape.
 - That same comparison covers which lines the cache holds, how far ahead the predictor is asked to look, that its answer is the value that's guessed, and that a load's history gets its committed values and loses confidence at a wrong guess.
+- It also covers when an early load may start, which guessed address it takes a value from, and the order of clashes. Other tests check that the option leaves the "no guessing" run alone, and that discarding meets no clash.
 - That src/meaning.stet says what "Programs" does above. The machine's results are compared with a separate plain interpreter's.
 - That the valid instructions are just those that a source can have.
 - The assembler, the writing of byte programs and the command line have tests of their own.
