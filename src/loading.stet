@@ -109,7 +109,7 @@ inline fn Machine.execute_load(edit self, id: Id, access: Access) -> Delay? {
   proved require @core().is_sound(),
     @window.oldest <= id < @window.next,
     @core().work(id) == @core().work(id).without_result()
-  proved require @core().work(id).instruction.op.form == :load
+  proved require @core().work(id).instruction.op.form == :load, @core().may_load(id)
   proved require access == Access.by(@core().work(id).instruction.op, @core().address_of(id))
   claim if result is none {
     @core() == (old self).core()

@@ -289,6 +289,7 @@ inline fn Machine.execute(edit self, id: Id) -> Delay? {
   proved require @core().is_sound(),
     @window.oldest <= id < @window.next,
     @core().work(id) == @core().work(id).without_result()
+  proved require if @core().work(id).instruction.op.form == :load { @core().may_load(id) }
 
   claim if result is none {
     @core() == (old self).core()
