@@ -1,16 +1,19 @@
 # Notes
 
 ## Open questions
-None.
+`--compare-values` spares a load if two values that "can be used" agree, and says that it isn't undone. But a guess can be used too. If one of the two is a wrong guess, leaving the load alone would change the program's results, against rule 1. I spare it all the same, and mend it only if the guess fails. Is that the machine that you want? The other way is to spare nothing on a guess, which leaves more clashes.
+1. If the store's value rests on a guess, the spared load and its users now rest on that guess too. So their branches and stores wait for it to be confirmed, and if it's wrong, they're repeated in the guessed load's row. That isn't a clash.
+2. If the spared load's own result is a guess, it's still scored against what memory held when it started, and its users are repeated if that differs, even if the store made the guess true. The value that replaces the guess has the store's bytes, and memory's for the rest.
 
 ## Rules that must always hold
-1. Guessing never changes what my program does, with or without `--early-loads`: its output, registers, memory and ending are those of running it one instruction at a time.
+1. Guessing never changes what my program does, whatever the options: its output, registers, memory and ending are those of running it one instruction at a time.
 2. No result becomes permanent while it depends on an unconfirmed guess. Nothing that an early load gave becomes permanent, or is delivered as a fault, before the stores older than that load are certain.
-3. Selective repair repeats all the work that used a wrong guess or a clashing load, and nothing else. A load that passed a store and doesn't clash is left alone, even if the store's guessed address was wrong.
+3. Selective repair repeats all the work that used a wrong guess or a clashing load, and nothing else. A load that passed a store and doesn't clash is left alone, even if the store's guessed address was wrong. A spared load has used the value that it was compared with.
 4. A fault caused only by a wrong guess is never delivered to my program, and a real fault always is.
 5. A load is guessed only if it's slow and the machine is confident enough about it.
 6. The numbers in the report are what the machine really did, and are the same on every run.
 7. `--early-loads` doesn't change the "no guessing" cycles.
+8. `--compare-values` changes no number for "no guessing" or for discarding, and nothing without `--early-loads`.
 
 ## Other rules
 - The cache is direct-mapped, and any number of misses may be in flight. A load whose line is on its way waits for the rest of that time, and is slow if that's longer than a hit.
@@ -18,7 +21,8 @@ None.
 - A store is certain once its address register can be used and rests on no guess, and all older stores are certain. In each cycle, stores become certain oldest first, after guesses are checked, and before branches turn fetch or anything commits or starts.
 - A load waits until every older store is certain, or with `--early-loads`, until each one's address register can be used. It then takes its value from the latest store that overlaps it, in the time of a hit. If that store has only some of its bytes, it waits for the store to commit.
 - If a repair or a clash takes a store's address away, loads that haven't started wait for it again.
-- When a store becomes certain, a later load clashes if it has started without a fault, shares a byte with the store, and took its value neither from that store nor from one between them. That is so even if the value would be the same.
+- When a store becomes certain, a later load clashes if it has started without a fault, shares a byte with the store, and took its value neither from that store nor from one between them. Without `--compare-values`, that is so even if the value would be the same.
+- With `--compare-values`, such a load is spared if, in that cycle, its result and the register that the store writes can both be used, and each byte that they share is the same. The store needn't have started, nothing waits for a value, and each store is judged by itself.
 - A clash undoes the load and all that used its result, and drops their faults and open guesses. They may start again in that cycle. It costs no confidence. Clashing loads are taken oldest first, and one that's already undone doesn't clash.
 - A guess never steers a branch: one that rests on a guess turns fetch only once that's confirmed. One that used an early load, directly or not, turns fetch only once the stores older than that load are certain.
 - A guess can be used 3 cycles after its load starts. A slow load that isn't guessed when it starts is not guessed later in that wait.
@@ -27,7 +31,7 @@ None.
 - Each branch has a two-bit counter, which starts by expecting a backward branch to be taken and a forward one not. A taken branch doesn't slow fetch.
 - Guesses, clashes and repeated instructions are counted on wrong paths too. A load's table row appears if it was committed, was guessed or clashed.
 - A load's gain is found by leaving it out, so the loads' gains needn't add up to the run's. If the next address needs two loads, each is credited with the whole gain.
-- A guess is checked against the address that its load used, even one that rests on another guess. If that holds another value, the guess counts as wrong and costs the load its confidence. An early load's guess is checked against what memory held when it started, even if it later clashes.
+- A guess is checked against the address that its load used, even one that rests on another guess. If that holds another value, the guess counts as wrong and costs the load its confidence. An early load's guess is checked against what memory held when it started, even if it later clashes or is spared.
 - A fault that rested on a wrong guess or a clashing load counts as a false fault, even if it comes again with the true value and is then delivered. Under discarding, only those with the wrong guess in their mask count.
 - A label may be a number, as in what `list` prints. A branch to that number goes to the label, and not to the instruction with that number.
 - A halt counts as an instruction, and one that faults doesn't.
