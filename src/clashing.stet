@@ -38,6 +38,11 @@ inline fn Machine.clashes(self, load: Id, store: Id) -> Bool {
   proved require @core().work(load).instruction.op.form == :load
   claim result == @core().clashes(load, store)
 
+  @has_missed(load, store) and not (@design.compare_values and @has_stored_bytes(load, store))
+}
+
+// Whether a load has started without a store's bytes, and should have read some of them.
+inline fn Machine.has_missed(self, load: Id, store: Id) -> Bool {
   not includes(@window.waiting, load)
     and @window.entries[slot_of(load)].outcome.fault is none
     and @feeders[slot_of(load)] < store

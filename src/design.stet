@@ -25,6 +25,7 @@ pub data Design {
   guesses: GuessCount = 8,        // unconfirmed guesses at once, which is the bits in a mask
   confidence: u8 = 4,             // steps in a row that must fit a pattern before a load is guessed
   early_loads: Bool = false,      // let a load pass a store whose address is a guess
+  compare_values: Bool = false,   // spare an early load that already has the bytes that are stored
 }
 
 pub Design is cli.Cli

@@ -3,6 +3,7 @@
 part guessing
 part loading
 part clashing
+part sparing
 part soundness
 part changes
 part proofs/steps

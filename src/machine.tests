@@ -42,7 +42,8 @@ fn expect_plain_run(sample: Program, design: Design, limit: Int) {
 
 test "the default machine is the plain one too" (seed: u32) {
   var rng = random.new(seed)
-  expect_plain_run(roomy_program(edit rng), Design { early_loads: each(false, true) }, 200)
+  (early_loads, compare_values) = each((false, false), (true, false), (true, true))
+  expect_plain_run(roomy_program(edit rng), Design { early_loads, compare_values }, 200)
 }
 
 test "a machine with extreme dimensions is the plain one too" (seed: u32) {
@@ -76,6 +77,18 @@ test "early loads change nothing without guessing, and never clash under discard
       == run(sample, Design { ..design, early_loads: false }, Policy {}, 400)
     expect run(sample, design, Policy { repair: :discard }, 400).tallies
       .all(each => each.clashes == 0)
+  }
+}
+
+test "comparing values changes only selective repair with early loads" (seed: u32) {
+  var rng = random.new(seed)
+  for _ in 0..5 {
+    (sample, bold) = (crowded_program(edit rng), bold_design(edit rng))
+    for policy in policies {
+      design = Design { ..bold, early_loads: policy.repair != :selective, compare_values: false }
+      expect run(sample, Design { ..design, compare_values: true }, policy, 400)
+        == run(sample, design, policy, 400)
+    }
   }
 }
 
@@ -314,14 +327,15 @@ test "the default and the extreme machines guess too, rightly and wrongly" {
 
 test "the crowded programs' loads start early and clash, and clashes drop faults" {
   var rng = random.new(1), tallies = List<Tally>()
-  for _ in 0..300 {
-    (sample, design) = (crowded_program(edit rng), bold_design(edit rng))
+  for _ in 0..3000 {
+    sample = crowded_program(edit rng)
+    design = Design { ..bold_design(edit rng), compare_values: false }
     tallies.extend(run(sample, design, Policy { repair: :selective }, 150).tallies)
   }
 
-  expect tallies.sum(each => each.early) > 3000 and tallies.sum(each => each.clashes) > 400
-  expect tallies.count(each => each.clashes > 0 and each.guesses > 0) > 100
+  expect tallies.sum(each => each.early) > 30_000 and tallies.sum(each => each.clashes) > 4000
+  expect tallies.count(each => each.clashes > 0 and each.guesses > 0) > 1000
   unguessed = tallies.filter(each => each.guesses == 0)
-  expect unguessed.sum(each => each.repeated - each.clashes) > 100
+  expect unguessed.sum(each => each.repeated - each.clashes) > 1000
   expect unguessed.sum(each => each.false_faults) > 0
 }

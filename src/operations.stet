@@ -75,3 +75,20 @@ pub fn Access.read_from(self, store: Access, stored: u32) -> u32? {
   if offset < 0 or offset + @size() > store.size() { return none }
   if @is_word { stored } else { (stored >> (8 * offset)) & 0xff }
 }
+
+// Returns a load's value, with the bytes that it shares with a store of `stored` taken from that.
+pub fn Access.overwrite(self, value: u32, store: Access, stored: u32) -> u32 {
+  if not @overlaps(store) { return value }
+  offset = Int(store.address) - Int(@address)
+  shared = moved(store.value_bits(), offset) & @value_bits()
+  (value & ~shared) | (moved(stored, offset) & shared)
+}
+
+fn Access.value_bits(self) -> u32 {
+  if @is_word { 0xffff_ffff } else { 0xff }
+}
+
+// Moves a word's bytes up by `offset` places, or down if that's negative.
+fn moved(word: u32, offset: Int) -> u32 {
+  if offset < 0 { word >> (-8 * offset) } else { word <<% (8 * offset) }
+}

@@ -33,3 +33,15 @@ test "a load reads from a store only if that has all of its bytes" {
   expect word(4).overlaps(byte(7)) and word(4).read_from(byte(each(4, 7)), 1) is none
   expect not word(4).overlaps(byte(each(3, 8)))
 }
+
+test "a store overwrites just the bytes that it shares with a load" {
+  (value, stored) = (u32(0x0102_0304), u32(0x0a0b_0c0d))
+  expect word(4).overwrite(value, word(4), stored) == stored
+  expect word(4).overwrite(value, byte(6), stored) == 0x010d_0304
+  expect byte(6).overwrite(4, word(4), stored) == 0x0b
+  expect word(4).overwrite(value, byte(each(3, 8)), stored) == value
+
+  // These stores will fault, but they become certain first.
+  expect word(4).overwrite(value, word(1), stored) == 0x0102_030a
+  expect word(4).overwrite(value, word(6), stored) == 0x0c0d_0304
+}

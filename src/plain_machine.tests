@@ -167,8 +167,9 @@ fn Model.check_stores(edit self) {
     base = @operand(at, store.a) else return
     if @writer(at, store.a) is some(writer) and @is_unsure(writer) { return }
     @window[at].is_certain = true
+    start = (base + store.k) % word_values
     for later in at + 1..@window.size {
-      if @clashes(later, at, (base + store.k) % word_values) { @undo_clash(later) }
+      if @clashes(later, at, start) and not @try_sparing(later, at, start) { @undo_clash(later) }
     }
   }
 }
@@ -181,6 +182,18 @@ fn Model.clashes(self, at: Int, store: Int, start: Int) -> Bool {
     and not attempt.faults
     and [0, 1, 2, 3][..size_of(code)].any(i => start <= attempt.address + i < end)
     and not @window[store..at].any(work => attempt.feeder == work.serial)
+}
+
+fn byte_of(value: Int, number: Int) -> Int { value / 256.pow(number) % 256 }
+
+fn Model.try_sparing(self, at: Int, store: Int, start: Int) -> Bool {
+  if not @design.compare_values { return false }
+  (load, code) = (@window[at].code, @window[store].code)
+  Attempt { value, address, .. } = @finished(at) else return false
+  stored = @operand(store, code.b) else return false
+  shared = [0, 1, 2, 3][..size_of(load)].filter(i => start <= address + i < start + size_of(code))
+  if shared.any(i => byte_of(value, i) != byte_of(stored, address + i - start)) { return false }
+  not @window[at].is_guess() and not (@writer(store, code.b) is some(writer) and @is_unsure(writer))
 }
 
 fn Model.undo_clash(edit self, at: Int) {

@@ -18,6 +18,7 @@ pub fn random_design(edit rng: random.Rng) -> Design {
     guesses: pick(edit rng, [1, 3, 8, 16]),
     confidence: pick(edit rng, [0, 0, 1, 3]),
     early_loads: rng.chance(0.5),
+    compare_values: rng.chance(0.5),
   }
 }
 
@@ -46,6 +47,7 @@ pub fn extreme_design(edit rng: random.Rng) -> Design {
     guesses: dimension(edit rng, usual.guesses, 1, 16),
     confidence: u8(dimension(edit rng, usual.confidence, 0, 8)),
     early_loads: rng.chance(0.5),
+    compare_values: rng.chance(0.5),
   }
 }
 
