@@ -1,8 +1,9 @@
 // Guessing a slow load's value, checking the guess, and repairing the damage if it was wrong.
 part of machine
 
-// What memory will answer. Nothing may look at the value before it arrives.
-type Reply { value: u32 = 0, arrives_at: Int = 0 }
+// What memory will answer. Nothing may look at it before it arrives. A guess is scored against
+// `held`, and replaced by `value`, which also has the bytes of any store that spared the load.
+type Reply { held: u32 = 0, value: u32 = 0, arrives_at: Int = 0 }
 
 // Gives a slow load a guess for its outcome, and returns false if it has to wait instead.
 inline fn Machine.try_guess(edit self, id: Id, reply: Reply) -> Bool {
@@ -70,7 +71,7 @@ inline fn Machine.advance_guess(edit self, id: Id) {
   }
 
   entry = @window.entries[slot_of(id)]
-  if entry.outcome.value == reply.value { @tallies[entry.index].right += 1 } else { @repair(id) }
+  if entry.outcome.value == reply.held { @tallies[entry.index].right += 1 } else { @repair(id) }
 
   @confirm(id)
 }

@@ -27,6 +27,7 @@ inline fn Machine.place_store(edit self, id: Id) {
   claim @core().is_sound()
 
   proof earlier.look_at(id)
+  if @design.compare_values { @spare_loads(id) }
   outcome = @window.entries[slot_of(id)].outcome
   @window.set_outcome(id, Outcome { ..outcome, address: @access_of(id).address })
   @unplaced &= ~only(id)
@@ -155,7 +156,7 @@ inline fn Machine.execute_load(edit self, id: Id, access: Access) -> Delay? {
   if cycles == hit_cycles { return cycles }
 
   @slow_loads |= only(id)
-  if not @try_guess(id, Reply { value, arrives_at: @now + cycles }) { return cycles }
+  if not @try_guess(id, Reply { held: value, value, arrives_at: @now + cycles }) { return cycles }
   proof guessed(earlier, recorded, @core(), id)
   hit_cycles
 }

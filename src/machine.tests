@@ -152,7 +152,7 @@ test "a fault beyond a mispredicted branch is never delivered" {
 
 // Runs `body` twice. Instruction 1 loads r2, which is 8 the first time and `second` the next, when
 // it's slow and is guessed to be 8 again. Each pass waits for the one before, through r9.
-fn with_guess(repair: Repair?, second: Int, body: Str, early_loads: Bool = false) -> Run {
+fn twice(second: Int, body: Str) -> Program {
   source = """
     .memory 256
     .words 64, 8
@@ -166,7 +166,11 @@ fn with_guess(repair: Repair?, second: Int, body: Str, early_loads: Bool = false
     blt r1, r8, top
     """
 
-  run(assemble(source), Design { confidence: 0, early_loads }, Policy { repair }, none)
+  assemble(source)
+}
+
+fn with_guess(repair: Repair?, second: Int, body: Str, early_loads: Bool = false) -> Run {
+  run(twice(second, body), Design { confidence: 0, early_loads }, Policy { repair }, none)
 }
 
 test "a right guess lets dependent work finish in the load's shadow" {
@@ -295,6 +299,33 @@ test is_turn_late {
   "stw r1, [r2]\nldw r3, [20]"                             => false
   "stw r1, [r2]\nldw r3, [20]\ndiv r4, r1, -1"             => false
   "ldw r4, [20]\nstw r1, [r2]"                             => false
+}
+
+// On the second pass, a store at r2 is guessed to be at 8, and is really at 208.
+fn with_comparing(body: Str) -> Run {
+  sample = twice(208, body)
+  design = Design { confidence: 0, early_loads: true, compare_values: true }
+  expect_plain_run(sample, design, 200)
+  run(sample, design, Policy { repair: :selective }, none)
+}
+
+// Instruction 5 reads 80 and then 208, where it's guessed to find 0x0201 again. The store's byte
+// agrees with that guess, whatever memory holds.
+test "a load that's spared on its own guess ends up with the store's byte, and memory's others" {
+  (held, loaded, wrong) = each((0x0201, 0x0201, 0), (0x0701, 0x0201, 1), (0x0709, 0x0209, 1))
+  spared = with_comparing("""
+    .words 80, 0x0201
+    .words 208, {held}
+    add r5, r0, 2
+    stb r5, [r2+1]
+    add r7, r1, r1
+    ldw r3, [r7-48]
+    out r3
+    """)
+
+  expect spared.state.output == [0x0201, u32(loaded)]
+  expect spared.tallies[5]
+    == Tally { runs: 2, slow: 1, guesses: 1, right: 1 - wrong, wrong, repeated: wrong, early: 1 }
 }
 
 // Without this, the two tests of random programs could pass by never guessing.

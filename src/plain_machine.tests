@@ -19,6 +19,7 @@ type Attempt {
   address: Int = 0,           // A load's.
   feeder: Int? = none,        // The serial number of the store whose value a load took.
   check: (Int, Int)? = none,  // For an unconfirmed guess, the cycle of its check and the truth.
+  spared: List<Int> = [],     // The numbers of a load's bytes that stores have agreed with.
 }
 
 type Work {
@@ -137,7 +138,13 @@ fn Model.check_guesses(edit self) {
       continue
     }
 
-    attempt.value = truth
+    guess = replace(edit attempt.value, truth)
+    for i in 0..4 {
+      if attempt.spared.has(i) {
+        attempt.value += (byte_of(guess, i) - byte_of(truth, i)) * 256.pow(i)
+      }
+    }
+
     attempt.ready_at = @now + @design.repair_cycles
     @tallies[index].wrong += 1
     @pasts[index].doubted_at = @pasts[index].values.size
@@ -186,14 +193,18 @@ fn Model.clashes(self, at: Int, store: Int, start: Int) -> Bool {
 
 fn byte_of(value: Int, number: Int) -> Int { value / 256.pow(number) % 256 }
 
-fn Model.try_sparing(self, at: Int, store: Int, start: Int) -> Bool {
+fn Model.try_sparing(edit self, at: Int, store: Int, start: Int) -> Bool {
   if not @design.compare_values { return false }
   (load, code) = (@window[at].code, @window[store].code)
   Attempt { value, address, .. } = @finished(at) else return false
   stored = @operand(store, code.b) else return false
   shared = [0, 1, 2, 3][..size_of(load)].filter(i => start <= address + i < start + size_of(code))
   if shared.any(i => byte_of(value, i) != byte_of(stored, address + i - start)) { return false }
-  not @window[at].is_guess() and not (@writer(store, code.b) is some(writer) and @is_unsure(writer))
+  if @writer(store, code.b) is some(writer) and @is_unsure(writer) { return false }
+
+  edit attempt = @window[at].attempt else panic("the load has finished")
+  attempt.spared.extend(shared)
+  true
 }
 
 fn Model.undo_clash(edit self, at: Int) {
