@@ -10,7 +10,8 @@ const word_values = 1 << 32
 
 // One attempt at running an instruction.
 type Attempt {
-  used: List<Int>,  // The serial numbers of the instructions whose values it read.
+  // The serial numbers of the instructions whose values it read or was compared with.
+  used: List<Int>,
   ready_at: Int,
   value: Int = 0,
   faults: Bool = false,
@@ -200,10 +201,11 @@ fn Model.try_sparing(edit self, at: Int, store: Int, start: Int) -> Bool {
   stored = @operand(store, code.b) else return false
   shared = [0, 1, 2, 3][..size_of(load)].filter(i => start <= address + i < start + size_of(code))
   if shared.any(i => byte_of(value, i) != byte_of(stored, address + i - start)) { return false }
-  if @writer(store, code.b) is some(writer) and @is_unsure(writer) { return false }
 
+  source = @writer(store, code.b).map(writer => @window[writer].serial)
   edit attempt = @window[at].attempt else panic("the load has finished")
   attempt.spared.extend(shared)
+  if source is some(serial) { attempt.used.push(serial) }
   true
 }
 

@@ -120,6 +120,50 @@ pub fn crowded_program(edit rng: random.Rng) -> Program {
   Program { code, memory_size: image.size, image }
 }
 
+// Each pass stores into a row of the table that a slow key has picked, and loads from the few rows
+// that it might be. Those are slow too, and are mostly alike, so guessed values often agree.
+pub fn repetitive_program(edit rng: random.Rng) -> Program {
+  var image = List<u8>()
+  for address in 0..1024 by 4 {
+    is_key = address >= 512 and address % 64 == 0
+    image.put_le32(if is_key { u32(64 * rng.below(3)) } else { pick(edit rng, common_words) })
+  }
+
+  var code: List<Instruction> = [
+    Instruction { op: :add, d: 6, a: 6, k: 64 },
+    Instruction { op: :bit_and, d: 6, a: 6, k: 0x1c0 },
+    Instruction { op: :load_word, d: 1, a: 6, k: 512 },
+    // Loads that start from r7 or r5 are later, so their guesses outlast the key's.
+    Instruction { op: pick(edit rng, [:multiply, :divide]), d: 7, a: 6, k: 1 },
+    Instruction { op: :bit_and, d: 5, a: 7 },
+    Instruction { op: :load_word, d: 2, a: 7, k: 4 },
+    Instruction { op: :store_byte, a: 1, b: 2 },
+  ]
+
+  for _ in 0..5 + rng.below(10) { code.push(repetitive_instruction(edit rng, code.size)) }
+  code.push(Instruction { op: :if_equal })
+  code.push(Instruction { op: :if_equal })  // The last branch may skip the one above.
+  Program { code, memory_size: image.size, image }
+}
+
+const common_words: List<u32> = [0, 0, 0, 0, 64, 64, 0x100, 0x140]
+
+fn repetitive_instruction(edit rng: random.Rng, index: Int) -> Instruction {
+  (d, b) = (u8(2 + rng.below(3)), u8(pick(edit rng, [0, 2, 3, 4])))
+  (row, byte) = (u32(64 * rng.below(3)), u32(rng.below(2)))
+  match rng.below(16) {
+    0..=3 => Instruction { op: :load_word, d, a: pick(edit rng, [0, 5]), k: row }
+    4 => Instruction { op: :load_byte, d, k: row + byte }
+    5 | 6 => Instruction { op: :load_word, d, a: pick(edit rng, [6, 7]), k: 4 }
+    7 => Instruction { op: :load_word, d, a: b }
+    8 | 9 => Instruction { op: :store_word, a: 1, b }
+    10..=12 => Instruction { op: :store_byte, a: 1, b, k: byte }
+    13 => Instruction { op: :store_word, a: d, b }
+    14 => Instruction { op: :if_equal, a: d, b, k: u32(index + 2) }
+    else => Instruction { op: :output, a: d }
+  }
+}
+
 fn near_address(edit rng: random.Rng) -> Int {
   if rng.chance(0.01) { rng.below(2048) } else { 4 * rng.below(4) }
 }

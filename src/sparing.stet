@@ -7,7 +7,6 @@ fn Machine.has_stored_bytes(self, load: Id, store: Id) -> Bool {
   producer = @window.entries[slot_of(store)].b_producer
   @window.has_value(load)
     and @window.has_value(producer)
-    and @is_certain(producer)
     and @overwritten(load, value, store) == value
 }
 
@@ -17,13 +16,28 @@ inline fn Machine.overwritten(self, load: Id, value: u32, store: Id) -> u32 {
   @access_of(load).overwrite(value, @access_of(store), @operand(b_producer, instruction.b))
 }
 
-// Spares the loads that have missed a store, now that those that clash with it are undone. A load's
-// result may be a guess, and what replaces that mustn't be stale, so its reply gets the bytes.
+// Spares the loads that have missed a store, now that those that clash with it are undone. Either
+// of the values that were compared may yet turn out to be a wrong guess.
 fn Machine.spare_loads(edit self, store: Id) {
-  var loads = @loads_started_after(store)
-  while @window.oldest_of(loads) is some(load) {
-    loads &= ~only(load)
-    if not @has_missed(load, store) { continue }
+  var spared = @loads_that_missed(store)
+
+  // They're only right if the store's value is, so they and their users rest on its guesses.
+  producer = @window.entries[slot_of(store)].b_producer
+  each_slot(@with_users(spared), slot => @inherit_guesses(slot, producer))
+
+  // Whatever replaces a load's own guess has to have the store's bytes.
+  while @window.oldest_of(spared) is some(load) {
+    spared &= ~only(load)
     @replies[slot_of(load)].value = @overwritten(load, @replies[slot_of(load)].value, store)
   }
+}
+
+fn Machine.loads_that_missed(self, store: Id) -> Slots {
+  var loads = @loads_started_after(store), missed: Slots = 0
+  while @window.oldest_of(loads) is some(load) {
+    loads &= ~only(load)
+    if @has_missed(load, store) { missed |= only(load) }
+  }
+
+  missed
 }
