@@ -11,6 +11,7 @@ part proofs/masks
 part proofs/clashes
 part proofs/commits
 
+import hint
 import ./cache { Cache }
 import ./design { Delay, Design, hit_cycles }
 import ./guesses { Guesses, Mask }

@@ -1,8 +1,10 @@
-// Sparing a load that would clash, when it already has the bytes that the store writes.
+// Sparing a load that would clash, when it already has the bytes that the store writes. This is
+// kept out of the cycle's code, where it would cost every run a tenth of its speed.
 part of machine
 
 // Whether both values can be used now, and agree in the bytes that they share.
 fn Machine.has_stored_bytes(self, load: Id, store: Id) -> Bool {
+  hint.no_inline()
   value = @window.entries[slot_of(load)].outcome.value
   producer = @window.entries[slot_of(store)].b_producer
   @window.has_value(load)
@@ -19,6 +21,7 @@ inline fn Machine.overwritten(self, load: Id, value: u32, store: Id) -> u32 {
 // Spares the loads that have missed a store, now that those that clash with it are undone. Either
 // of the values that were compared may yet turn out to be a wrong guess.
 fn Machine.spare_loads(edit self, store: Id) {
+  hint.no_inline()
   var spared = @loads_that_missed(store)
 
   // They're only right if the store's value is, so they and their users rest on its guesses.
