@@ -5,6 +5,7 @@ spec fn Core.has_committed_as(self, earlier: Core) -> Bool {
   @program == earlier.program
     and @limit == earlier.limit
     and @allows_early_loads == earlier.allows_early_loads
+    and @compares_values == earlier.compares_values
     and @state == earlier.state
     and @window.oldest == earlier.window.oldest
 }
@@ -43,14 +44,14 @@ spec fn agree(a: Slots, b: Slots, apart_from: Int) -> Bool {
 
 // Only its outcome, its mask and its guess have changed.
 spec fn Core.has_executed(self, earlier: Core, id: Int) -> Bool {
-  Work { instruction, outcome, reply, feeder, own_guess, mask, .. } = @work(id)
+  Work { instruction, outcome, held, reply, feeder, own_guess, mask, .. } = @work(id)
   @is_step_of(earlier, id)
-    and @work(id) == Work { ..earlier.work(id), outcome, reply, feeder, own_guess, mask }
+    and @work(id) == Work { ..earlier.work(id), outcome, held, reply, feeder, own_guess, mask }
     and feeder < id
     and earlier.has_value(feeder)
     and mask == own_guess | earlier.mask_of(feeder)
     and if instruction.op.form == :load {
-      earlier.is_right_load(id, @work(id))
+      earlier.is_fresh_load(id, @work(id))
     } else {
       own_guess == 0
         and feeder < @window.oldest
@@ -68,6 +69,7 @@ spec fn Core.has_guessed(self, earlier: Core, id: Int, reply: u32) -> Bool {
     and @work(id) == Work {
       ..was,
       outcome: Outcome { value: outcome.value },
+      held: reply,
       reply,
       own_guess,
       mask: was.mask | own_guess,
@@ -78,4 +80,40 @@ spec fn Core.launched(self, id: Int) -> Work {
   work = @work(id)
   mask = work.mask | @mask_of(work.a_producer) | @mask_of(work.b_producer)
   Work { ..work, is_waiting: false, is_running: true, mask }
+}
+
+// The loads that missed a store have been spared. Nothing is undone, and no value changes. Their
+// replies have the store's bytes, and they and their users have the guesses of its value.
+spec fn Core.has_spared_loads(self, earlier: Core, store: Int) -> Bool {
+  @has_committed_as(earlier)
+    and @window == earlier.window
+    and @fetch_index == earlier.fetch_index
+    and every id in @window.oldest..@window.oldest + slot_count {
+      @work(id) == @spared_work(earlier, store, id)
+    }
+}
+
+spec fn Core.spared_work(self, earlier: Core, store: Int, id: Int) -> Work {
+  was = earlier.work(id)
+  if id <= store or not earlier.has_started(id) { return was }
+  mask = was.own_guess
+    | @mask_of(was.feeder)
+    | @mask_of(was.a_producer)
+    | @mask_of(was.b_producer)
+    | earlier.compared_mask(id)
+  if not earlier.has_missed(id, store) { return Work { ..was, mask } }
+  Work {
+    ..was,
+    mask: mask | earlier.mask_of(earlier.work(store).b_producer),
+    reply: earlier.overwritten(id, was.reply, store, earlier.address_of(store)),
+  }
+}
+
+spec fn Core.has_overwritten_replies(self, earlier: Core, loads: Slots, store: Int) -> Bool {
+  self == Core { ..earlier, replies: @replies }
+    and every id in @window.oldest..@window.oldest + slot_count {
+      was = earlier.replies[place(id)]
+      value = earlier.overwritten(id, was.value, store, earlier.address_of(store))
+      @replies[place(id)] == if has(loads, id) { Reply { ..was, value } } else { was }
+    }
 }

@@ -19,6 +19,7 @@ inline fn Machine.undo_clashes(edit self, store: Id) {
       }
     }
 
+    proof @core().look_at(store)
     loads &= ~only(load)
     if @clashes(load, store) { @undo_clash(load, proof_only(store)) }
   }
@@ -36,6 +37,7 @@ inline fn Machine.loads_started_after(self, store: Id) -> Slots {
 inline fn Machine.clashes(self, load: Id, store: Id) -> Bool {
   proved require @window.oldest <= store < load < @window.next
   proved require @core().work(load).instruction.op.form == :load
+  proved require @core().work(store).instruction.op.form == :store
   claim result == @core().clashes(load, store)
 
   @has_missed(load, store) and not (@design.compare_values and @has_stored_bytes(load, store))
@@ -43,6 +45,10 @@ inline fn Machine.clashes(self, load: Id, store: Id) -> Bool {
 
 // Whether a load has started without a store's bytes, and should have read some of them.
 inline fn Machine.has_missed(self, load: Id, store: Id) -> Bool {
+  proved require @window.oldest <= store < load < @window.next
+  proved require @core().work(load).instruction.op.form == :load
+  claim result == @core().has_missed(load, store)
+
   not includes(@window.waiting, load)
     and @window.entries[slot_of(load)].outcome.fault is none
     and @feeders[slot_of(load)] < store
@@ -52,7 +58,8 @@ inline fn Machine.has_missed(self, load: Id, store: Id) -> Bool {
 fn Machine.undo_clash(edit self, load: Id, store: ProofOnly<Id>) {
   spec earlier = (old self).core()
 
-  // Passing a store isn't enough to be undone, and without early loads, no load is.
+  // Passing a store isn't enough to be undone, a spared load isn't, and without early loads, no
+  // load is.
   proved require earlier.is_sound(),
     earlier.is_becoming_certain(store),
     earlier.clashes(load, store)
@@ -75,8 +82,8 @@ fn Machine.undo_clash(edit self, load: Id, store: ProofOnly<Id>) {
 
   proof earlier.look_at(load)
   undone = @with_users(only(load))
-  proof earlier.users_of_one(load, undone)
-  proof earlier.spread_is_self_contained(only(load), undone)
+  proof earlier.users_of_one(store, load, undone)
+  proof earlier.spread_is_self_contained(store, only(load), undone)
   edit tally = @tallies[@window.entries[slot_of(load)].index]
   tally.clashes += 1
   tally.repeated += undone.count_ones()

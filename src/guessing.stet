@@ -8,7 +8,7 @@ type Reply { held: u32 = 0, value: u32 = 0, arrives_at: Int = 0 }
 // Gives a slow load a guess for its outcome, and returns false if it has to wait instead.
 inline fn Machine.try_guess(edit self, id: Id, reply: Reply) -> Bool {
   spec earlier = (old self).core()
-  proved require @window.oldest <= id < @window.next
+  proved require @window.oldest <= id < @window.next, reply.held == reply.value
   claim if result { @core().has_guessed(earlier, id, reply.value) } else { @core() == earlier }
 
   index = @window.entries[slot_of(id)].index
@@ -34,7 +34,7 @@ inline fn Machine.advance_guess(edit self, id: Id) {
   spec earlier = (old self).core()
   spec guess = earlier.work(id)
   spec is_answered = old @now >= (old @replies)[place(id)].arrives_at
-  spec is_refuted = is_answered and guess.outcome.value != guess.reply
+  spec is_refuted = is_answered and guess.outcome.value != guess.held
   proved require earlier.is_sound(),
     earlier.has_started(id),
     guess.own_guess != 0,
@@ -62,6 +62,7 @@ inline fn Machine.advance_guess(edit self, id: Id) {
   }
 
   proof earlier.look_at(id)
+  proof unfold earlier.has_current_load(id)
   reply = @replies[slot_of(id)]
   if @now < reply.arrives_at {
     @window.publish(id)
@@ -92,7 +93,7 @@ inline fn Machine.confirm(edit self, load: Id) {
       and (id == load or @core().work(id).own_guess == was.own_guess)
   } by {
     prove id == load or earlier.work(id).own_guess & bit == 0
-    union_clears(earlier.work(id).own_guess, 0, 0, 0, bit)
+    union_clears(earlier.work(id).own_guess, 0, 0, 0, 0, bit)
   }
 
   proof guess_ended(earlier, @core(), load)

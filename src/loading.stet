@@ -28,12 +28,20 @@ inline fn Machine.place_store(edit self, id: Id) {
 
   proof earlier.look_at(id)
   if @design.compare_values { @spare_loads(id) }
+  spec spared = @core()
+  prove spared.has_spared_loads(earlier, id) by {
+    if not earlier.compares_values { earlier.nothing_to_spare(id) }
+  }
+
   outcome = @window.entries[slot_of(id)].outcome
   @window.set_outcome(id, Outcome { ..outcome, address: @access_of(id).address })
   @unplaced &= ~only(id)
   proof {
-    unfold earlier.work(id)
-    placed(earlier, @core(), id)
+    prove spared.work(id) == earlier.work(id)
+    prove spared.a_of(id) == earlier.a_of(id)
+    unfold spared.work(id)
+    unfold @core().work(id)
+    placed(earlier, spared, @core(), id)
   }
 }
 
@@ -150,7 +158,7 @@ inline fn Machine.execute_load(edit self, id: Id, access: Access) -> Delay? {
 
   value = @state.read(access)
   @record(id, Outcome { value }, no_feeder)
-  prove earlier.is_right_load(id, @core().work(id))
+  prove earlier.is_fresh_load(id, @core().work(id))
   spec recorded = @core()
   cycles = @cache.load(access.address, @now)
   if cycles == hit_cycles { return cycles }

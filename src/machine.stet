@@ -9,6 +9,7 @@ part changes
 part proofs/steps
 part proofs/masks
 part proofs/clashes
+part proofs/compares
 part proofs/commits
 
 import hint
@@ -22,7 +23,7 @@ import ./program { Program }
 import ./state { Outcome, State }
 import ./timers { Timers }
 import ./window {
-  Entry, Id, Slots, Window, each_slot, has, includes, only, place, slot_count, slot_of,
+  Entry, Id, Slots, Window, each_slot, has, includes, only, place, pop_slot, slot_count, slot_of,
 }
 
 // What's thrown away after a wrong guess: the work that used it, or all later work.
@@ -364,7 +365,11 @@ inline fn Machine.finish(edit self, id: Id) {
     @window.publish(id)
   }
 
-  proof moved_on(earlier, @core(), id)
+  proof {
+    unfold earlier.work(id)
+    unfold @core().work(id)
+    moved_on(earlier, @core(), id)
+  }
 }
 
 // A branch that rests on a guess, or on a load that may yet clash, doesn't turn fetch around. If it

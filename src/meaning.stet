@@ -207,3 +207,61 @@ pub spec fn read_from(stored: u32, op: Op, offset: Int) -> u32 {
     byte_of(stored, offset + 3),
   )
 }
+
+// One byte of the value that a load has, once a store has had its say.
+pub spec fn byte_left(
+  value: u32,
+  load: Op,
+  at: Int,
+  store: Op,
+  stored: Outcome,
+  number: Int,
+) -> u8 {
+  if number < size_of(load) and writes(store, stored, at + number) {
+    byte_of(stored.value, at + number - stored.address)
+  } else {
+    byte_of(value, number)
+  }
+}
+
+// A load's value, with the bytes that it shares with a store taken from that store.
+pub spec fn overwritten(value: u32, load: Op, at: Int, store: Op, stored: Outcome) -> u32 {
+  opaque
+  loaded(
+    :load_word,
+    byte_left(value, load, at, store, stored, 0),
+    byte_left(value, load, at, store, stored, 1),
+    byte_left(value, load, at, store, stored, 2),
+    byte_left(value, load, at, store, stored, 3),
+  )
+}
+
+// Whether each byte that a load shares with a store is the same in both of their values.
+pub spec fn agrees(value: u32, load: Op, at: Int, store: Op, stored: Outcome) -> Bool {
+  opaque
+  every number in 0..4 {
+    if number < size_of(load) and writes(store, stored, at + number) {
+      byte_of(value, number) == byte_of(stored.value, at + number - stored.address)
+    }
+  }
+}
+
+pub proof fn is_its_bytes(value: u32) { claim value == read_from(value, :load_word, 0) }
+
+pub proof fn agreeing_changes_nothing(value: u32, load: Op, at: Int, store: Op, stored: Outcome) {
+  claim agrees(value, load, at, store, stored)
+    == (overwritten(value, load, at, store, stored) == value)
+}
+
+pub proof fn read_after_store(
+  earlier: [u8],
+  later: [u8],
+  load: Op,
+  at: Int,
+  store: Op,
+  stored: Outcome,
+) {
+  require later.size == earlier.size, 0 <= at <= later.size - size_of(load)
+  require every each in 0..later.size { later[each] == byte_after(earlier, store, stored, each) }
+  claim read(later, load, at) == overwritten(read(earlier, load, at), load, at, store, stored)
+}

@@ -1,6 +1,7 @@
 // What the instructions compute, apart from when they compute it.
 import ./instruction { Op }
 import ./meaning
+import ./state { Outcome }
 
 pub table Fault    | message: Str {
   division_by_zero | "division by zero"
@@ -50,6 +51,10 @@ pub spec fn Access.as_load(self) -> Op {
   if @is_word { :load_word } else { :load_byte }
 }
 
+pub spec fn Access.as_store(self) -> Op {
+  if @is_word { :store_word } else { :store_byte }
+}
+
 pub fn Access.size(self) -> Int {
   if @is_word { 4 } else { 1 }
 }
@@ -78,10 +83,27 @@ pub fn Access.read_from(self, store: Access, stored: u32) -> u32? {
 
 // Returns a load's value, with the bytes that it shares with a store of `stored` taken from that.
 pub fn Access.overwrite(self, value: u32, store: Access, stored: u32) -> u32 {
+  spec outcome = Outcome { value: stored, address: store.address }
+  claim result == meaning.overwritten(value, @as_load(), @address, store.as_store(), outcome)
+
   if not @overlaps(store) { return value }
   offset = Int(store.address) - Int(@address)
   shared = moved(store.value_bits(), offset) & @value_bits()
-  (value & ~shared) | (moved(stored, offset) & shared)
+  merged = (value & ~shared) | (moved(stored, offset) & shared)
+  prove every number in 0..4 {
+    meaning.byte_of(merged, number)
+      == if number < @size() and 0 <= number - offset < store.size() {
+        meaning.byte_of(stored, number - offset)
+      } else {
+        meaning.byte_of(value, number)
+      }
+  } by {
+    cases offset
+  }
+
+  proof meaning.is_its_bytes(merged)
+  proof unfold meaning.overwritten(value, @as_load(), @address, store.as_store(), outcome)
+  merged
 }
 
 fn Access.value_bits(self) -> u32 {

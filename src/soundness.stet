@@ -8,6 +8,7 @@ spec data Core {
   program: Program,
   limit: Int,
   allows_early_loads: Bool,
+  compares_values: Bool,
   state: State,
   window: Window,
   guesses: Guesses,
@@ -25,6 +26,7 @@ spec fn Machine.core(self) -> Core {
     program: @program,
     limit: @limit,
     allows_early_loads: @design.early_loads,
+    compares_values: @design.compare_values,
     state: @state,
     window: @window,
     guesses: @guesses,
@@ -46,7 +48,8 @@ spec data Work {
   b_producer: Int,
   feeder: Int,
   outcome: Outcome,
-  reply: u32,  // For a guessed load, what memory will answer.
+  held: u32,   // For a guessed load, what memory will answer.
+  reply: u32,  // The same, with the bytes of the stores that spared it.
   is_waiting: Bool,
   is_running: Bool,
   is_usable: Bool,
@@ -67,6 +70,7 @@ spec fn Core.work(self, id: Int) -> Work {
     b_producer: entry.b_producer,
     feeder: @feeders[place(id)],
     outcome: entry.outcome,
+    held: @replies[place(id)].held,
     reply: @replies[place(id)].value,
     is_waiting: has(@window.waiting, id),
     is_running: has(@running, id),
@@ -160,8 +164,8 @@ spec fn Core.may_be_undone(self, id: Int) -> Bool {
   @work(id).mask != 0 or (@allows_early_loads and not @follows_placed_stores(id))
 }
 
-// A result's mask is its own guess, and the guesses of its operands and of the store that fed it.
-// None of those values has been taken back.
+// A result's mask is its own guess, and the guesses of its operands, of the store that fed it and
+// of the stored values that it was spared on. None of those values has been taken back.
 spec fn Core.has_exact_mask(self, id: Int) -> Bool {
   work = @work(id)
   if work.a_producer >= id or work.b_producer >= id { return false }
@@ -175,6 +179,31 @@ spec fn Core.has_exact_mask(self, id: Int) -> Bool {
         | @mask_of(work.feeder)
         | @mask_of(work.a_producer)
         | @mask_of(work.b_producer)
+        | @compared_mask(id)
+}
+
+spec fn Core.compared_mask(self, id: Int) -> Mask {
+  if @has_started_load(id) { @compared_mask_before(id, id) } else { 0 }
+}
+
+// The guesses under the values of the stores before `end` that have spared a load.
+spec fn Core.compared_mask_before(self, load: Int, end: Int) -> Mask {
+  opaque
+
+  decreases max(end - @window.oldest, 0)
+
+  if end <= @window.oldest { return 0 }
+  mask = @compared_mask_before(load, end - 1)
+  if @has_spared(end - 1, load) { mask | @mask_of(@work(end - 1).b_producer) } else { mask }
+}
+
+// Whether it's a certain store that the load has missed, and yet the load wasn't undone.
+spec fn Core.has_spared(self, store: Int, load: Int) -> Bool {
+  Work { instruction, outcome, feeder, .. } = @work(load)
+  @has_started_load(load)
+    and outcome.fault is none
+    and feeder < store
+    and @work(store).is_sure_to_overlap(@address_of(load), meaning.size_of(instruction.op))
 }
 
 spec fn Core.value_from(self, producer: Int, register: Register) -> u32 {
@@ -222,25 +251,59 @@ spec fn Core.keeps_order(self, id: Int) -> Bool {
   if is_placed_store or is_plain_load { @follows_placed_stores(id) } else { true }
 }
 
-// A load has, or is about to get from memory, the bytes that the last store before it leaves there,
-// unless it has passed one that isn't certain yet.
+// A load has, or is about to get from memory, the bytes that the stores before it leave there,
+// apart from those that aren't certain yet.
 spec fn Core.has_current_load(self, id: Int) -> Bool {
   opaque
-  @is_right_load(id, @work(id))
+  @is_load_of(id, @work(id), @value_left(id, id)) and every store in @window.oldest..id {
+    if @has_spared(store, id) { @compares_values and @has_value(@work(store).b_producer) }
+  }
 }
 
-spec fn Core.is_right_load(self, id: Int, work: Work) -> Bool {
+// A load that's just starting misses no certain store.
+spec fn Core.is_fresh_load(self, id: Int, work: Work) -> Bool {
+  (op, at) = (work.instruction.op, @address_of(id))
+  @is_load_of(id, work, @value_fed(work.feeder, op, at))
+    and (work.outcome.fault is not none or every other in @window.oldest..id {
+      other <= work.feeder or not @work(other).is_sure_to_overlap(at, meaning.size_of(op))
+    })
+}
+
+// It has its address's fault, or else this value. So has a guess that will be scored as right.
+spec fn Core.is_load_of(self, id: Int, work: Work, value: u32) -> Bool {
   (op, at, feeder) = (work.instruction.op, @address_of(id), work.feeder)
   if meaning.fault_of(op, at, @state.memory.size) is some(fault) {
     return work.outcome == Outcome { fault } and work.own_guess == 0 and feeder < @window.oldest
   }
 
   work.outcome == Outcome { value: work.outcome.value }
-    and work.true_value() == @value_fed(feeder, op, at)
+    and work.true_value() == value
+    and (work.outcome.value != work.held or work.outcome.value == value)
     and (feeder < @window.oldest or @work(feeder).covers(at, meaning.size_of(op)))
-    and every other in @window.oldest..id {
-      other <= feeder or not @work(other).is_sure_to_overlap(at, meaning.size_of(op))
-    }
+}
+
+// What a load was fed, as it's left by the stores before `end` that have spared it.
+spec fn Core.value_left(self, load: Int, end: Int) -> u32 {
+  opaque
+
+  decreases max(end - @window.oldest, 0)
+
+  Work { instruction, feeder, .. } = @work(load)
+  if end <= @window.oldest { return @value_fed(feeder, instruction.op, @address_of(load)) }
+  value = @value_left(load, end - 1)
+  if not @has_spared(end - 1, load) { return value }
+  @overwritten(load, value, end - 1, @work(end - 1).outcome.address)
+}
+
+// The store needn't have started, so this takes its value from its register.
+spec fn Core.overwritten(self, load: Int, value: u32, store: Int, address: u32) -> u32 {
+  meaning.overwritten(
+    value,
+    @work(load).instruction.op,
+    @address_of(load),
+    @work(store).instruction.op,
+    Outcome { value: @b_of(store), address },
+  )
 }
 
 spec fn Work.true_value(self) -> u32 {
@@ -282,9 +345,29 @@ spec fn Core.is_becoming_certain(self, store: Int) -> Bool {
     and @mask_of(work.a_producer) == 0
 }
 
+spec fn Core.clashes(self, load: Int, store: Int) -> Bool {
+  @has_missed(load, store) and not (@compares_values and @has_stored_bytes(load, store))
+}
+
+// Whether the load's result and the store's register can both be used, and each byte that they
+// share is the same.
+spec fn Core.has_stored_bytes(self, load: Int, store: Int) -> Bool {
+  work = @work(load)
+  stored = Outcome { value: @b_of(store), address: @address_of(store) }
+  work.is_usable
+    and @has_value(@work(store).b_producer)
+    and meaning.agrees(
+      work.outcome.value,
+      work.instruction.op,
+      @address_of(load),
+      @work(store).instruction.op,
+      stored,
+    )
+}
+
 // Whether a later load has started without a fault, shares a byte with the store, and took its
 // value neither from that store nor from one between them.
-spec fn Core.clashes(self, load: Int, store: Int) -> Bool {
+spec fn Core.has_missed(self, load: Int, store: Int) -> Bool {
   Work { instruction, outcome, feeder, .. } = @work(load)
   store < load
     and @has_started_load(load)
@@ -311,7 +394,8 @@ spec fn Core.has_used(self, id: Int, load: Int) -> Bool {
 }
 
 // Whether an instruction has started on a load's value, or on one that was worked out from it,
-// through registers or memory. This looks at no mask.
+// through registers or memory. A spared load counts as worked out from the store's value. This
+// looks at no mask.
 spec fn Core.rests_on(self, id: Int, load: Int) -> Bool {
   opaque
 
@@ -325,6 +409,10 @@ spec fn Core.rests_on(self, id: Int, load: Int) -> Bool {
     or (a_producer < id and @rests_on(a_producer, load))
     or (b_producer < id and @rests_on(b_producer, load))
     or (feeder < id and @rests_on(feeder, load))
+    or any store in @window.oldest..id {
+      source = @work(store).b_producer
+      @has_spared(store, id) and source < id and (source == load or @rests_on(source, load))
+    }
 }
 
 // Whether an instruction has started on a value that came straight from one of these.

@@ -8,16 +8,32 @@ proof fn Core.reads_only_older(self, slots: Slots, added: Id) {
   }
 }
 
-proof fn Core.users_are_found(self, sources: Slots, found: Slots, source: Int, id: Int) {
-  require @has_spread(sources, found), @window.oldest <= source, has(found, source)
+proof fn Core.users_are_found(
+  self,
+  store: Int,
+  sources: Slots,
+  found: Slots,
+  source: Int,
+  id: Int,
+) {
+  require @is_sound(), @window.oldest <= store < source, @work(store).is_unplaced
+  require @has_spread(sources, found), has(found, source)
   decreases max(id - source, 0)
   claim if @rests_on(id, source) { source < id and @has_started(id) and has(found, id) }
 
   Work { a_producer, b_producer, feeder, .. } = @work(id)
+  unfold @rests_on(id, source)
   if id > source {
-    if a_producer < id { @users_are_found(sources, found, source, a_producer) }
-    if b_producer < id { @users_are_found(sources, found, source, b_producer) }
-    if feeder < id { @users_are_found(sources, found, source, feeder) }
+    @compared_values_are_older(store, id)
+    prove every other in @window.oldest..id {
+      if @has_spared(other, id) { not @rests_on(@work(other).b_producer, source) }
+    } by {
+      unfold @rests_on(@work(other).b_producer, source)
+    }
+
+    if a_producer < id { @users_are_found(store, sources, found, source, a_producer) }
+    if b_producer < id { @users_are_found(store, sources, found, source, b_producer) }
+    if feeder < id { @users_are_found(store, sources, found, source, feeder) }
   }
 }
 
@@ -64,13 +80,14 @@ proof fn Core.found_are_users(self, sources: Slots, found: Slots, id: Int) {
   }
 }
 
-proof fn Core.users_of_one(self, load: Id, found: Slots) {
+proof fn Core.users_of_one(self, store: Int, load: Id, found: Slots) {
+  require @is_sound(), @window.oldest <= store < load, @work(store).is_unplaced
   require @has_started(load), @has_spread(only(load), found)
   claim every id in @window.oldest..@window.oldest + slot_count {
     has(found, id) == (id == load or @rests_on(id, load))
       and (not has(found, id) or (load <= id and @has_started(id)))
   } by {
-    @users_are_found(only(load), found, load, id)
+    @users_are_found(store, only(load), found, load, id)
   }
 }
 
@@ -97,14 +114,19 @@ proof fn Core.users_await_stores(self, store: Int, loads: Slots, found: Slots, i
     prove every load in @window.oldest..id {
       not (@has_started_load(load) and @rests_on(id, load) and not @follows_placed_stores(load))
     } by {
-      if has(found, load) { @users_are_found(loads, found, load, id) }
+      if store < load and has(found, load) { @users_are_found(store, loads, found, load, id) }
     }
   }
 }
 
 // Whatever has a found load's guess in its mask is found too.
-proof fn Core.spread_is_self_contained(self, sources: Slots, found: Slots) {
+proof fn Core.spread_is_self_contained(self, store: Int, sources: Slots, found: Slots) {
   require @is_sound(), @has_spread(sources, found)
+  require @window.oldest <= store, @work(store).is_unplaced
+  require every id in @window.oldest..@window.oldest + slot_count {
+    if has(found, id) { store < id }
+  }
+
   claim @guesses.is_self_contained(found)
 
   prove every load in 0..slot_count {
@@ -117,7 +139,7 @@ proof fn Core.spread_is_self_contained(self, sources: Slots, found: Slots) {
     prove @work(@id_in(load)).own_guess == @guesses.own[load]
     prove @work(@id_in(user)).mask == @guesses.masks[user]
     @masks_are_truthful(@id_in(user), @id_in(load))
-    @users_are_found(sources, found, @id_in(load), @id_in(user))
+    @users_are_found(store, sources, found, @id_in(load), @id_in(user))
   }
 }
 
@@ -157,27 +179,9 @@ proof fn clash_undone(earlier: Core, later: Core, store: Int, undone: Slots) {
 
   prove every id in oldest..later.window.next { later.is_sound_at(id) } by {
     prove earlier.is_sound_at(id)
-    if later.has_started_load(id) { load_is_undisturbed(earlier, later, id) }
+    earlier.compared_values_are_older(store, id)
+    if later.has_started_load(id) { load_is_undisturbed(earlier, later, id, 0) }
   }
-}
-
-// A load that doesn't clash with a store is still right once that store is placed.
-proof fn load_survives_placing(earlier: Core, later: Core, store: Int, id: Int) {
-  spec oldest = earlier.window.oldest
-  spec was = earlier.work(store)
-
-  require earlier.has_started_load(id), earlier.has_current_load(id), not earlier.clashes(id, store)
-  require later.has_committed_as(earlier), later.a_of(id) == earlier.a_of(id)
-  require oldest <= store, store != id, earlier.work(id).feeder < id
-  require every other in oldest..id + 1 {
-    other == store or later.work(other) == earlier.work(other)
-  }
-
-  require later.work(store).instruction == was.instruction,
-    later.work(store).outcome.address == earlier.address_of(store)
-  require earlier.work(id).feeder != store or later.work(store).outcome == was.outcome
-
-  claim later.has_current_load(id)
 }
 
 proof fn Core.started_store_has_address(self, store: Int) {

@@ -12,6 +12,7 @@ proof fn Core.oldest_is_right(self) {
 
   @look_at(@window.oldest)
   unfold @has_current_load(@window.oldest)
+  unfold @value_left(@window.oldest, @window.oldest)
 }
 
 // Committing the oldest instruction is the plain run's next step.
@@ -38,7 +39,8 @@ proof fn oldest_committed(earlier: Core, later: Core) {
 
   require earlier.is_sound(), earlier.has_started(oldest), earlier.work(oldest).mask == 0
   require not earlier.work(oldest).is_unplaced,
-    later.allows_early_loads == earlier.allows_early_loads
+    later.allows_early_loads == earlier.allows_early_loads,
+    later.compares_values == earlier.compares_values
   require later.window.oldest == oldest + 1, later.window.next == earlier.window.next
   require every id in oldest + 1..oldest + slot_count { later.work(id) == earlier.work(id) }
   require later.work(oldest + slot_count).is_vacant()
@@ -60,10 +62,15 @@ proof fn oldest_committed(earlier: Core, later: Core) {
 
   unfold earlier.is_sound()
   unfold later.is_sound()
-  prove every id in later.window.oldest..later.window.next { later.is_sound_at(id) } by {
+  prove every id in later.window.oldest..later.window.next {
+    later.a_of(id) == earlier.a_of(id) and later.b_of(id) == earlier.b_of(id)
+  } by {
     prove earlier.is_sound_at(id)
     earlier.reads_from_oldest(id)
-    prove later.a_of(id) == earlier.a_of(id) and later.b_of(id) == earlier.b_of(id)
+  }
+
+  prove every id in later.window.oldest..later.window.next { later.is_sound_at(id) } by {
+    prove earlier.is_sound_at(id)
     if earlier.has_started_load(id) { load_survives_commit(earlier, later, id) }
   }
 }
@@ -75,18 +82,63 @@ spec fn Core.has_memory_after(self, earlier: Core) -> Bool {
   }
 }
 
-// If its feeder is committed, memory now has its bytes. Any other store leaves them alone.
+// If its feeder or a store that spared it is committed, memory now has those bytes. Any other store
+// leaves them alone.
 proof fn load_survives_commit(earlier: Core, later: Core, id: Int) {
   spec oldest = earlier.window.oldest
+  spec first = earlier.work(oldest)
+  spec op = earlier.work(id).instruction.op
 
-  require earlier.has_current_load(id), oldest < id, later.window.oldest == oldest + 1
-  require not earlier.work(oldest).is_unplaced
-  require later.has_memory_after(earlier),
-    later.a_of(id) == earlier.a_of(id),
-    earlier.work(id).feeder < id
-  require every other in oldest + 1..id + 1 { later.work(other) == earlier.work(other) }
+  require earlier.is_sound(), earlier.has_started(oldest), earlier.has_started_load(id)
+  require oldest < id, later.window.oldest == oldest + 1, later.window.next == earlier.window.next
+  require not first.is_unplaced, first.mask == 0
+  require later.has_memory_after(earlier), later.compares_values == earlier.compares_values
+  require every other in oldest + 1..id + 1 {
+    later.work(other) == earlier.work(other)
+      and later.a_of(other) == earlier.a_of(other)
+      and later.b_of(other) == earlier.b_of(other)
+  }
 
-  claim later.has_current_load(id)
+  claim later.has_current_load(id) and later.compared_mask(id) == earlier.compared_mask(id)
+
+  earlier.look_at(id)
+  earlier.look_at(oldest)
+  unfold earlier.has_current_load(id)
+  prove earlier.compared_mask_before(id, oldest + 1) == 0 by {
+    unfold earlier.compared_mask_before(id, oldest + 1)
+    unfold earlier.compared_mask_before(id, oldest)
+  }
+
+  prove if earlier.work(id).outcome.fault is none {
+    later.value_left(id, oldest + 1) == earlier.value_left(id, oldest + 1)
+  } by {
+    unfold later.value_left(id, oldest + 1)
+    unfold earlier.value_left(id, oldest + 1)
+    unfold earlier.value_left(id, oldest)
+    if earlier.has_spared(oldest, id) {
+      unfold meaning.computed(
+        first.instruction,
+        earlier.a_of(oldest),
+        earlier.b_of(oldest),
+        earlier.state.memory.size,
+      )
+      meaning.read_after_store(
+        earlier.state.memory,
+        later.state.memory,
+        op,
+        earlier.address_of(id),
+        first.instruction.op,
+        Outcome { value: first.outcome.value, address: first.outcome.address },
+      )
+    }
+  }
+
+  prove every store in oldest + 1..id {
+    later.has_spared(store, id) == earlier.has_spared(store, id)
+  }
+
+  spared_alike(earlier, later, id, id, 0)
+  unfold later.has_current_load(id)
 }
 
 // An operand that comes from the oldest instruction is in the register that it writes, and one
