@@ -96,13 +96,9 @@ fn Machine.undo_clash(edit self, load: Id, store: ProofOnly<Id>) {
       == if has(undone, id) { Work { ..was, is_waiting: true, is_usable: false } } else { was }
   } by {
     unfold withdrawn.work(id)
-    unfold earlier.work(id)
-    prove (place(id) == place(load)) == (id == load)
 
     // The window speaks of slots, and not of ids.
     prove has(undone, id) == has(undone, place(id))
-    prove has(@window.waiting, id) == (has(earlier.window.waiting, id) or has(undone, id))
-    prove has(@window.usable, id) == (has(earlier.window.usable, id) and not has(undone, id))
   }
 
   @cancel(undone)

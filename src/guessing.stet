@@ -74,6 +74,11 @@ inline fn Machine.advance_guess(edit self, id: Id) {
   entry = @window.entries[slot_of(id)]
   if entry.outcome.value == reply.held { @tallies[entry.index].right += 1 } else { @repair(id) }
 
+  // The repair has restarted or discarded each user, before the bit is freed.
+  prove every other in earlier.window.oldest..earlier.window.next {
+    if is_refuted and earlier.has_used(other, id) { not @core().has_started(other) }
+  }
+
   @confirm(id)
 }
 

@@ -39,7 +39,6 @@ inline fn Machine.place_store(edit self, id: Id) {
   proof {
     prove spared.work(id) == earlier.work(id)
     prove spared.a_of(id) == earlier.a_of(id)
-    unfold spared.work(id)
     unfold @core().work(id)
     placed(earlier, spared, @core(), id)
   }

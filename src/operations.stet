@@ -97,8 +97,6 @@ pub fn Access.overwrite(self, value: u32, store: Access, stored: u32) -> u32 {
       } else {
         meaning.byte_of(value, number)
       }
-  } by {
-    cases offset
   }
 
   proof meaning.is_its_bytes(merged)

@@ -89,7 +89,6 @@ fn Machine.pass_on_guesses(edit self, producer: Id, users: Slots) {
 
   var remaining = users
   while remaining != 0 {
-    invariant @core() == Core { ..earlier, guesses: @guesses } and @guesses.own == old @guesses.own
     invariant every slot in 0..slot_count {
       was = earlier.guesses.masks[slot]
       (has(users, slot) or not has(remaining, slot))

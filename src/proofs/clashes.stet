@@ -24,13 +24,8 @@ proof fn Core.users_are_found(
   Work { a_producer, b_producer, feeder, .. } = @work(id)
   unfold @rests_on(id, source)
   if id > source {
+    // Nothing rests on the source by having been compared with it, so following operands is enough.
     @compared_values_are_older(store, id)
-    prove every other in @window.oldest..id {
-      if @has_spared(other, id) { not @rests_on(@work(other).b_producer, source) }
-    } by {
-      unfold @rests_on(@work(other).b_producer, source)
-    }
-
     if a_producer < id { @users_are_found(store, sources, found, source, a_producer) }
     if b_producer < id { @users_are_found(store, sources, found, source, b_producer) }
     if feeder < id { @users_are_found(store, sources, found, source, feeder) }

@@ -8,11 +8,7 @@ proof fn Core.none_spared(self, load: Int, start: Int, end: Int) {
   claim @value_left(load, end) == @value_left(load, start)
   claim @compared_mask_before(load, end) == @compared_mask_before(load, start)
 
-  if start < end {
-    @none_spared(load, start, end - 1)
-    unfold @value_left(load, end)
-    unfold @compared_mask_before(load, end)
-  }
+  if start < end { @none_spared(load, start, end - 1) }
 }
 
 // A store has spared the load in both machines or in neither, and on the same bytes and guesses,
@@ -43,13 +39,9 @@ proof fn spared_alike(earlier: Core, later: Core, load: Int, end: Int, cleared: 
 
   claim later.compared_mask_before(load, end) == earlier.compared_mask_before(load, end) & ~cleared
 
-  unfold later.compared_mask_before(load, end)
   if start < end {
     spared_alike(earlier, later, load, end - 1, cleared)
     prove later.spares_as(earlier, end - 1, load, cleared)
-    unfold earlier.compared_mask_before(load, end)
-    unfold earlier.value_left(load, end)
-    unfold later.value_left(load, end)
     union_clears(
       earlier.compared_mask_before(load, end - 1),
       earlier.mask_of(earlier.work(end - 1).b_producer),
@@ -86,20 +78,7 @@ proof fn Core.compared_guess_has_source(self, bit: Mask, load: Int, end: Int) {
       and @mask_of(@work(store).b_producer) & bit != 0
   }
 
-  unfold @compared_mask_before(load, end)
-  unfold @store_passing_on(bit, load, end)
-  if end > @window.oldest {
-    @compared_guess_has_source(bit, load, end - 1)
-    union_flows(
-      0,
-      @compared_mask_before(load, end - 1),
-      @mask_of(@work(end - 1).b_producer),
-      0,
-      0,
-      bit,
-      0,
-    )
-  }
+  if end > @window.oldest { @compared_guess_has_source(bit, load, end - 1) }
 }
 
 proof fn Core.compared_guesses_are_kept(self, store: Int, load: Int, end: Int) {
@@ -110,17 +89,7 @@ proof fn Core.compared_guesses_are_kept(self, store: Int, load: Int, end: Int) {
 
   claim source & ~@compared_mask_before(load, end) == 0
 
-  unfold @compared_mask_before(load, end)
   if store < end - 1 { @compared_guesses_are_kept(store, load, end - 1) }
-  union_flows(
-    0,
-    @compared_mask_before(load, end - 1),
-    @mask_of(@work(end - 1).b_producer),
-    0,
-    0,
-    0,
-    source,
-  )
 }
 
 // A store that has spared a load is certain, so its value is older than any store that isn't.
@@ -128,8 +97,6 @@ proof fn Core.compared_values_are_older(self, unplaced: Int, load: Int) {
   require @is_sound(), @window.oldest <= unplaced, @work(unplaced).is_unplaced
   claim every store in @window.oldest..load {
     if @has_spared(store, load) { @work(store).b_producer < store < unplaced }
-  } by {
-    if @has_spared(store, load) { @look_at(store) }
   }
 }
 
@@ -141,8 +108,6 @@ proof fn Core.users_follow(self, store: Int, spared: Slots, users: Slots) {
 
   claim every id in @window.oldest..@window.oldest + slot_count {
     if has(users, id) { store < id and @has_started(id) }
-  } by {
-    if has(users, id) { @found_are_users(spared, users, id) }
   }
 }
 
@@ -157,12 +122,6 @@ proof fn replies_are_no_operands(earlier: Core, later: Core, load: Int, store: I
 proof fn Core.nothing_to_spare(self, store: Int) {
   require @is_sound(), every load in store + 1..@window.next { not @has_missed(load, store) }
   claim @has_spared_loads(self, store)
-
-  prove every id in @window.oldest..@window.oldest + slot_count {
-    @work(id) == @spared_work(self, store, id)
-  } by {
-    @look_at(id)
-  }
 }
 
 proof fn loads_spared(
@@ -202,8 +161,6 @@ proof fn loads_spared(
       reply: if has(spared, id) { reply } else { was.reply },
     }
   } by {
-    unfold later.work(id)
-    unfold earlier.work(id)
     prove has(users, id) == has(users, place(id))
     prove passed.work(id).instruction == earlier.work(id).instruction
     prove passed.work(store).instruction == earlier.work(store).instruction
@@ -354,7 +311,6 @@ proof fn mask_survives_placing(earlier: Core, spared: Core, later: Core, store: 
 
   prove spared.work(id) == spared.spared_work(earlier, store, id)
   if not was.is_waiting {
-    prove later.mask_of(was.feeder) == spared.mask_of(was.feeder)
     prove later.mask_of(was.a_producer) == spared.mask_of(was.a_producer)
     prove later.mask_of(was.b_producer) == spared.mask_of(was.b_producer)
     union_regroups(

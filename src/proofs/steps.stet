@@ -100,12 +100,7 @@ proof fn load_is_undisturbed(earlier: Core, later: Core, id: Int, cleared: Mask)
   claim later.compared_mask(id) == earlier.compared_mask(id) & ~cleared
 
   unfold earlier.has_current_load(id)
-  prove every store in oldest..id { later.has_spared(store, id) == earlier.has_spared(store, id) }
-  unfold earlier.compared_mask_before(id, oldest)
-  unfold earlier.value_left(id, oldest)
-  unfold later.value_left(id, oldest)
   spared_alike(earlier, later, id, id, cleared)
-  unfold later.has_current_load(id)
 }
 
 proof fn fetched_one(earlier: Core, later: Core) {
