@@ -67,3 +67,13 @@ grep -qx 'out 131072' early
 [ "$(awk '/^no guessing/ { print $3 }' early)" -eq "$(awk '/^no guessing/ { print $3 }' report)" ]
 [ "$(awk '/^selective repair/ { print $NF; exit }' early)" -gt 0 ]
 [ "$(awk '/^discard later work/ { print $NF; exit }' early)" -eq 0 ]
+
+# The same keys, but the store sets a flag. Once that's set, comparing values spares the last load.
+sed -e '/ldw r3/d' -e 's/add r3, r3, 1/add r3, r0, 1/' count.s > flag.s
+"$PROGRAM" assemble flag.s -o flag.bin
+"$PROGRAM" run flag.bin $largest --early-loads > early
+"$PROGRAM" run flag.bin $largest --early-loads --compare-values > compared
+grep -qx 'out 1' compared
+[ "$(grep -E '^(no guessing|discard)' compared | tr -s ' ')" = "$(grep -E '^(no guessing|discard)' early | tr -s ' ')" ]
+clashes() { awk '/^selective repair/ { print $NF; exit }' "$1"; }
+[ "$(clashes compared)" -lt "$(($(clashes early) / 10))" ]
