@@ -72,6 +72,13 @@ When a store becomes certain, a later load that has started *clashes* if it shar
 
 The first table has the totals. The runs that measure a load's gain use the option too, and the "no guessing" cycles are the same with it as without.
 
+### Comparing values
+A load clashes even if the store writes the bytes that it already has, as when a program sets a flag that's already set. Add `--compare-values`, and such a load is *spared* if, in the cycle when the store becomes certain, its result and the register that the store writes can both be used, and each byte that they share is the same. It isn't undone, adds nothing to `clashes` or `repeated`, and is still `early`. Nothing waits for a value in order to compare it, and a load that one store spared may clash with the next.
+
+Either value may be a guess. If the store's rests on one, the spared load and its users now do too, and are repeated if it's wrong. If the load's own guess is wrong, the value that replaces it has the store's bytes.
+
+The runs that measure a load's gain use the option too. It changes nothing for "no guessing" or for discarding, or without `--early-loads`.
+
 ## Programs
 There are 16 registers of 32 bits, and r0 is always 0. Arithmetic is unsigned and wraps. Memory is little-endian, and is separate from the code.
 
@@ -94,18 +101,19 @@ X is a register, a number or both, as in `r3`, `0x40` or `r3-4`. A division by z
 ## The machine
 - Instructions start out of order, oldest first, and commit in order. A multiplication takes 3 cycles, a division 12, a load that hits the cache 3, and the rest 1.
 - For each load, it remembers the last value and the four steps before it, and looks for steps that repeat with a period of 1 to 4. That covers constants, strides and short cycles. Its confidence is how many steps in a row have fitted.
-- A slow load is guessed if it's confident enough and a bit of the mask is free. Each result's mask is the union of its operands', including one that's passed through memory.
+- A slow load is guessed if it's confident enough and a bit of the mask is free. Each result's mask is the union of its operands', including one that's passed through memory, or that a spared load was compared with.
 - When memory answers, a right guess is cleared from every mask. After a wrong one, selective repair restarts the instructions that have its bit, while discarding fetches all later ones again.
 
 NOTES.md has the finer points of the timing.
 
 ## What's proved, and what's tested
 `stet prove` proves these, for every program and every machine:
-- **Guessing never changes what a program does.** With either repair or none, and with or without early loads, a run that ends or reaches its limit has the output, registers, memory, instruction count and ending of running it one instruction at a time, as src/meaning.stet defines. So a fault that comes only from a wrong guess or a clashing load is never delivered, and a real one always is.
-- **No result becomes permanent while it depends on a guess.** Only an instruction whose mask is empty is committed. Its mask is exactly its own guess and the masks of its operands and of the store that fed it, and each operand comes from its register's last writer. A guess isn't due to be checked before its cache line arrives.
+- **Guessing never changes what a program does.** With either repair or none, and with or without early loads and comparing values, a run that ends or reaches its limit has the output, registers, memory, instruction count and ending of running it one instruction at a time, as src/meaning.stet defines. So a fault that comes only from a wrong guess or a clashing load is never delivered, and a real one always is.
+- **No result becomes permanent while it depends on a guess.** Only an instruction whose mask is empty is committed. Its mask is exactly its own guess and the masks of its operands, of the store that fed it and of any stored values that it was spared on, and each operand comes from its register's last writer. A guess isn't due to be checked before its cache line arrives.
 - **Nothing that an early load gave becomes permanent, or is delivered as a fault, before the older stores are certain.** Instructions commit in order, and a store commits only once it's certain. It becomes certain only when its address rests on no guess, the older stores are certain, and no load that clashes with it is left.
-- **Selective repair repeats just the work that used a wrong value,** directly or through other registers and memory. That work waits again, and its old values, guesses and faults can't be used or delivered. Other work goes on as it was, and a right guess undoes nothing. A wrong guess's bit is freed only after its repair.
+- **Selective repair repeats just the work that used a wrong value,** directly or through other registers and memory, or by being spared on it. That work waits again, and its old values, guesses and faults can't be used or delivered. Other work goes on as it was, and a right guess undoes nothing. A wrong guess's bit is freed only after its repair.
 - **A clash undoes just the load and the work that used its result,** in the same way. It happens only with `--early-loads`, and only to a load that clashes with a store that's becoming certain. Apart from a wrong guess and a clash, the only thing that undoes work is a mispredicted branch that rests on no guess, and on no load that follows a store that isn't certain.
+- **A load that would clash is spared just when `--compare-values` is on, both values can be used, and their shared bytes agree.** Sparing undoes nothing and changes no result that's in use. It adds the stored value's guesses to the load and its users, and to nothing else.
 - **A load is guessed only if it's slow and has earned confidence.** Its cache line is missing or won't arrive in the time of a hit, and the last `--confidence` steps in its history have fitted one pattern since that history last lost confidence. The predictor's answer is the last value, stepped on through the pattern that has the longest streak.
 - **No file can crash the reader of byte programs,** or keep it busy forever, and it accepts a file exactly when its header, sizes and branch targets are right and its instructions decode. The program that it returns has just the file's memory size, instructions and data. A valid instruction's bytes read back as that instruction, and no other bytes decode.
 
@@ -114,7 +122,7 @@ The proofs about a run stop there. They don't say that the machine never stalls 
 The rest is only tested:
 - **Every cycle count and every number in the report.** On random programs, the cycles, the counts, each load's gain and the printed report are compared with those of a slow machine that has no masks, and follows the values that were really used. The cycles and counts are also compared on the default machine, on machines whose delays reach 1000 cycles, and on code of any shape.
 - That same comparison covers which lines the cache holds, how far ahead the predictor is asked to look, that its answer is the value that's guessed, and that a load's history gets its committed values and loses confidence at a wrong guess.
-- It also covers when an early load may start, which guessed address it takes a value from, and the order of clashes. Other tests check that the option leaves the "no guessing" run alone, and that discarding meets no clash.
+- It also covers when an early load may start, which guessed address it takes a value from, the order of clashes, the cycle in which values are compared, and that a guess is scored against what memory held when its load started. Other tests check that `--early-loads` leaves the "no guessing" run alone, that discarding meets no clash, and that `--compare-values` changes only selective repair with early loads.
 - That src/meaning.stet says what "Programs" does above. The machine's results are compared with a separate plain interpreter's.
 - That the valid instructions are just those that a source can have.
 - The assembler, the writing of byte programs and the command line have tests of their own.
