@@ -12,7 +12,6 @@ part proofs/clashes
 part proofs/compares
 part proofs/commits
 
-import hint
 import ./cache { Cache }
 import ./design { Delay, Design, hit_cycles }
 import ./guesses { Guesses, Mask }

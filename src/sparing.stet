@@ -1,5 +1,4 @@
-// Sparing a load that would clash, when it already has the bytes that the store writes. This is
-// kept out of the cycle's code, where it would cost every run a tenth of its speed.
+// Sparing a load that would clash, when it already has the bytes that the store writes.
 part of machine
 
 // Whether both values can be used now, and agree in the bytes that they share.
@@ -18,7 +17,6 @@ fn Machine.has_stored_bytes(self, load: Id, store: Id) -> Bool {
     Outcome { value: core.b_of(store), address: core.address_of(store) },
   )
 
-  hint.no_inline()
   value = @window.entries[slot_of(load)].outcome.value
   producer = @window.entries[slot_of(store)].b_producer
   @window.has_value(load)
@@ -43,7 +41,6 @@ fn Machine.spare_loads(edit self, store: Id) {
   proved require earlier.is_sound(), earlier.is_becoming_certain(store)
   claim @core().has_spared_loads(earlier, store)
 
-  hint.no_inline()
   proof earlier.look_at(store)
   spared = @loads_that_missed(store)
   users = @with_users(spared)
