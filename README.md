@@ -107,22 +107,24 @@ X is a register, a number or both, as in `r3`, `0x40` or `r3-4`. A division by z
 NOTES.md has the finer points of the timing.
 
 ## What's proved, and what's tested
-`stet prove` proves these, for every program and every machine:
-- **Guessing never changes what a program does.** With either repair or none, and with or without early loads and comparing values, a run that ends or reaches its limit has the output, registers, memory, instruction count and ending of running it one instruction at a time, as src/meaning.stet defines. So a fault that comes only from a wrong guess or a clashing load is never delivered, and a real one always is.
-- **No result becomes permanent while it depends on a guess.** Only an instruction whose mask is empty is committed. Its mask is exactly its own guess and the masks of its operands, of the store that fed it and of any stored values that it was spared on, and each operand comes from its register's last writer. A guess isn't due to be checked before its cache line arrives.
-- **Nothing that an early load gave becomes permanent, or is delivered as a fault, before the older stores are certain.** Instructions commit in order, and a store commits only once it's certain. It becomes certain only when its address rests on no guess, the older stores are certain, and no load that clashes with it is left.
-- **Selective repair repeats just the work that used a wrong value,** directly or through other registers and memory, or by being spared on it. That work waits again, and its old values, guesses and faults can't be used or delivered. Other work goes on as it was, and a right guess undoes nothing. A wrong guess's bit is freed only after its repair.
-- **A clash undoes just the load and the work that used its result,** in the same way. It happens only with `--early-loads`, and only to a load that clashes with a store that's becoming certain. Apart from a wrong guess and a clash, the only thing that undoes work is a mispredicted branch that rests on no guess, and on no load that follows a store that isn't certain.
-- **A load that would clash is spared just when `--compare-values` is on, both values can be used, and their shared bytes agree.** Sparing undoes nothing and changes no result that's in use. It adds the stored value's guesses to the load and its users, and to nothing else.
-- **A load is guessed only if it's slow and has earned confidence.** Its cache line is missing or won't arrive in the time of a hit, and the last `--confidence` steps in its history have fitted one pattern since that history last lost confidence. The predictor's answer is the last value, stepped on through the pattern that has the longest streak.
-- **No file can crash the reader of byte programs,** or keep it busy forever, and it accepts a file exactly when its header, sizes and branch targets are right and its instructions decode. The program that it returns has just the file's memory size, instructions and data. A valid instruction's bytes read back as that instruction, and no other bytes decode.
+`stet prove` proves these, for every program and every machine. A result *rests on* a guess if it was worked out from it, through registers or memory. A spared load also rests on the stored value that it was compared with.
+- **Guessing never changes what a program does.** Whatever the options, a run that ends or reaches its limit has the output, registers, memory, instruction count and ending of running it one instruction at a time, as src/meaning.stet defines. So a fault that comes only from a wrong guess or a clashing load is never delivered, and a real one always is.
+- **No result becomes permanent while it rests on an unconfirmed guess.** Each result's mask has exactly the unconfirmed guesses that it rests on, and it commits only once that mask is empty. A guess isn't due to be checked before its cache line arrives.
+- **Nothing that an early load gave becomes permanent, or is delivered as a fault, before the older stores are certain.** A store becomes certain only when its address rests on no guess, the older stores are certain, and no load that clashes with it is left.
+- **Selective repair repeats all the work that rests on a wrong guess, and no other.** That work's old values, guesses and faults can't be used or delivered. A right guess undoes nothing.
+- **A clash undoes just the load and the work that used its result.** It happens only with `--early-loads`, and only to a load that clashes with a store that's becoming certain.
+- **The only other thing that undoes work is a mispredicted branch.** It can't do so while it rests on a guess, or on an early load whose older stores aren't all certain.
+- **A load that would clash is spared just when `--compare-values` is on, both values can be used, and their shared bytes agree.** Sparing itself undoes nothing, and changes no result that's in use. But either value may be a guess, and a wrong one is repaired as usual.
+- **A load is guessed only if it's slow and has earned confidence.** Slow means that its cache line is missing, or won't arrive in the time of a hit. Earned means that its last `--confidence` steps have fitted one pattern, since it last lost confidence. The predictor's answer is the last value, stepped on by repeating the last 1 to 4 steps. That it picks the pattern that has held the longest is only tested.
+- **Decoding a byte program never crashes or hangs.** A file is accepted exactly when its header, instructions and branch targets are valid and its data fits in its memory. The result has just the file's memory size, instructions and data. A valid instruction's bytes read back as that instruction, and no other bytes decode. The whole file is read before any of this, so a huge one can still use up memory.
 
-The proofs about a run stop there. They don't say that the machine never stalls or panics, that it ever guesses or starts a load early, or how long anything takes. src/soundness.stet has what each of its steps keeps true, and src/proofs/ has the lemmas.
+The proofs don't say that the machine never stalls or panics, that it ever guesses or starts a load early, or how long anything takes. To read them, start with src/soundness.stet, which has what each of the machine's steps keeps true. The lemmas are in src/proofs/.
 
 The rest is only tested:
 - **Every cycle count and every number in the report.** On random programs, the cycles, the counts, each load's gain and the printed report are compared with those of a slow machine that has no masks, and follows the values that were really used. The cycles and counts are also compared on the default machine, on machines whose delays reach 1000 cycles, and on code of any shape.
-- That same comparison covers which lines the cache holds, how far ahead the predictor is asked to look, that its answer is the value that's guessed, and that a load's history gets its committed values and loses confidence at a wrong guess.
-- It also covers when an early load may start, which guessed address it takes a value from, the order of clashes, the cycle in which values are compared, and that a guess is scored against what memory held when its load started. Other tests check that `--early-loads` leaves the "no guessing" run alone, that discarding meets no clash, and that `--compare-values` changes only selective repair with early loads.
+- The cache and the predictor, by that same comparison: which lines the cache holds, that the predictor learns each load's committed values and loses confidence at a wrong guess, how far ahead it looks, and that its answer is the value that's guessed.
+- The timing of early loads, by it too: when one may start, which guessed address it takes a value from, the order of clashes, the cycle in which values are compared, and that a guess is scored against what memory held when its load started.
+- That `--early-loads` leaves the "no guessing" run alone, that discarding meets no clash, and that `--compare-values` changes only selective repair with early loads.
 - That src/meaning.stet says what "Programs" does above. The machine's results are compared with a separate plain interpreter's.
 - That the valid instructions are just those that a source can have.
 - The assembler, the writing of byte programs and the command line have tests of their own.
