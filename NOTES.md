@@ -1,9 +1,7 @@
 # Notes
 
 ## Open questions
-`--compare-values` spares a load if two values that "can be used" agree, and says that it isn't undone. But a guess can be used too. If one of the two is a wrong guess, leaving the load alone would change the program's results, against rule 1. I spare it all the same, and mend it only if the guess fails. Is that the machine that you want? The other way is to spare nothing on a guess, which leaves more clashes.
-1. If the store's value rests on a guess, the spared load and its users now rest on that guess too. So their branches and stores wait for it to be confirmed, and if it's wrong, they're repeated in the guessed load's row. That isn't a clash.
-2. If the spared load's own result is a guess, it's still scored against what memory held when it started, and its users are repeated if that differs, even if the store made the guess true. The value that replaces the guess has the store's bytes, and memory's for the rest.
+None.
 
 ## Rules that must always hold
 1. Guessing never changes what my program does, whatever the options: its output, registers, memory and ending are those of running it one instruction at a time.
@@ -23,6 +21,8 @@
 - If a repair or a clash takes a store's address away, loads that haven't started wait for it again.
 - When a store becomes certain, a later load clashes if it has started without a fault, shares a byte with the store, and took its value neither from that store nor from one between them. Without `--compare-values`, that is so even if the value would be the same.
 - With `--compare-values`, such a load is spared if, in that cycle, its result and the register that the store writes can both be used, and each byte that they share is the same. The store needn't have started, nothing waits for a value, and each store is judged by itself.
+- A load that's spared on a stored value that rests on a guess now rests on that guess too, and so do its users. Their branches and stores wait for it to be confirmed, and if it's wrong, they're repeated in the guessed load's row. That isn't a clash.
+- A spared load's own guess is scored against what memory held when it started, and its users are repeated if that differs. That is so even if the store made the guess true, and even where it costs more than a clash. The value that replaces the guess has the store's bytes, and memory's for the rest.
 - A clash undoes the load and all that used its result, and drops their faults and open guesses. They may start again in that cycle. It costs no confidence. Clashing loads are taken oldest first, and one that's already undone doesn't clash.
 - A guess never steers a branch: one that rests on a guess turns fetch only once that's confirmed. One that used an early load, directly or not, turns fetch only once the stores older than that load are certain.
 - A guess can be used 3 cycles after its load starts. A slow load that isn't guessed when it starts is not guessed later in that wait.
@@ -31,7 +31,7 @@
 - Each branch has a two-bit counter, which starts by expecting a backward branch to be taken and a forward one not. A taken branch doesn't slow fetch.
 - Guesses, clashes and repeated instructions are counted on wrong paths too. A load's table row appears if it was committed, was guessed or clashed.
 - A load's gain is found by leaving it out, so the loads' gains needn't add up to the run's. If the next address needs two loads, each is credited with the whole gain.
-- A guess is checked against the address that its load used, even one that rests on another guess. If that holds another value, the guess counts as wrong and costs the load its confidence. An early load's guess is checked against what memory held when it started, even if it later clashes or is spared.
+- A guess is checked against the address that its load used, even one that rests on another guess. If that holds another value, the guess counts as wrong and costs the load its confidence. An early load's guess is checked against what memory held when it started, even if it later clashes.
 - A fault that rested on a wrong guess or a clashing load counts as a false fault, even if it comes again with the true value and is then delivered. Under discarding, only those with the wrong guess in their mask count.
 - A label may be a number, as in what `list` prints. A branch to that number goes to the label, and not to the instruction with that number.
 - A halt counts as an instruction, and one that faults doesn't.
