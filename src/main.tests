@@ -550,3 +550,41 @@ test "run's help describes comparing values" with scenarios {
     expect run_command("run --help").stdout.contains("--compare-values    spare an early load")
   })
 }
+
+const exact_cycle = """
+  ; Load 7's steps are 0, 0, 128, 128, over and over.
+  add r9, r0, 0x80000
+  fill: stw r2, [r1]
+  and r3, r1, 128
+  add r2, r2, r3
+  add r1, r1, 64
+  blt r1, r9, fill
+  add r1, r0, 0
+  scan: ldw r2, [r1]
+  div r2, r2, 3
+  div r2, r2, 3
+  add r1, r1, 64
+  blt r1, r9, scan
+  """
+
+test "an exact cycle is learned under both repairs, at a low confidence too" with scenarios {
+  with_tool(() => {
+    report = """
+      Halted after 81,923 instructions.
+
+                          cycles  gained  speedup  guesses  accuracy  repeated  false faults
+      no guessing          84774
+      selective repair     79979    4795    1.06x     5326     99.9%         6             0
+      discard later work   79980    4794    1.06x     5326     99.9%        51             0
+
+      selective repair  runs  slow  guesses  right  wrong  accuracy  repeated  gained
+      7: ldw r2, [r1]   8192  8192     5326   5322      3     99.9%         6    4795
+
+      discard later work  runs  slow  guesses  right  wrong  accuracy  repeated  gained
+      7: ldw r2, [r1]     8192  8181     5326   5317      1     99.9%        51    4794
+
+      """
+
+    expect run_source(exact_cycle, "--confidence 1") == CommandResult { stdout: report }
+  })
+}
