@@ -37,15 +37,20 @@ type Past { values: List<Int> = [], doubted_at: Int = 0 }
 
 fn Past.step(self, at: Int) -> Int { (@values[at] - @values[at - 1]).floor_mod(word_values) }
 
-fn Past.streak(self, period: Int) -> Int {
+// How many steps in a row have fitted the period, counting only those from `since` on.
+fn Past.streak(self, period: Int, since: Int) -> Int {
   var at = @values.size - 1
-  while at >= @doubted_at and at > period and @step(at) == @step(at - period) { at -= 1 }
-  min(@values.size - 1 - at, 255)
+  while at >= since and at > period and @step(at) == @step(at - period) { at -= 1 }
+  @values.size - 1 - at
 }
 
 fn Past.guess(self, confidence: Int, skipped: Int) -> Int? {
-  period = try [1, 2, 3, 4].min_by(each => (-@streak(each), each))
-  if @values.is_empty() or @streak(period) < confidence { return none }
+  periods = [1, 2, 3, 4]
+  if @values.is_empty() or periods.all(each => @streak(each, @doubted_at) < confidence) {
+    return none
+  }
+
+  period = try periods.min_by(each => (-@streak(each, 0), each))
   var future = copy self
   for _ in 0..=skipped {
     at = future.values.size

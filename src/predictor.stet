@@ -36,6 +36,23 @@ spec fn repeats(values: [u32], since: Int, period: Int, count: Int) -> Bool {
   }
 }
 
+// How many steps in a row, up to the last, have equaled the one `period` before.
+spec fn streak_of(values: [u32], period: Period) -> Int {
+  claim result >= 0
+
+  at = values.size - 1
+  if at <= period or step_to(values, at) != step_to(values, at - period) { return 0 }
+  streak_of(values[..at], period) + 1
+}
+
+// Whether no other period has held for more steps in a row, and no shorter one for as many.
+spec fn has_held_longest(values: [u32], period: Period) -> Bool {
+  every other in 1..5 {
+    streak_of(values, other) < streak_of(values, period)
+      or (streak_of(values, other) == streak_of(values, period) and period <= other)
+  }
+}
+
 // Whether the last `needed` steps, all learned since its latest wrong guess, really have fitted one
 // pattern.
 pub spec fn History.has_earned(self, needed: Int) -> Bool {
@@ -77,6 +94,13 @@ pub inline fn History.is_confident(self, needed: u8) -> Bool {
 // Returns the value that's expected after `skipped` others.
 pub inline fn History.predict(self, skipped: Size) -> u32 {
   claim result == @stepped_on(@best_period(), skipped + 1) % word_values
+
+  // It follows the period that has held the longest, whatever guesses have been wrong.
+  claim every period in 1..5 {
+    if has_held_longest(@values, period) {
+      result == @stepped_on(period, skipped + 1) % word_values
+    }
+  }
 
   var value = @last else panic("a load that has never run can't be predicted")
   period = @best_period()

@@ -37,6 +37,29 @@ test "any short cycle of steps is followed any distance ahead" (
   expect after(values[..seen]).guess(4, skipped) == values.last()
 }
 
+// Each cycle of two kinds of step has runs that a shorter period fits by chance.
+test "a wrong guess costs a cycle its confidence, and never its period" (
+  other_step: u32,
+  doubts: [Bool; 24],
+) {
+  (size, shape, confidence) = (each(1..5), each(0..16), u8(each(0..4)))
+  var history = History.new(), value: u32 = 0, since_doubt = 0
+  for at in 0..12 + doubts.size {
+    value +%= if (shape >> (at % size)) & 1 == 1 { other_step } else { 0 }
+    if at >= 12 {
+      if doubts[at - 12] {
+        history.lose_confidence()
+        since_doubt = 0
+      }
+
+      expect history.guess(confidence, 0) == if since_doubt >= confidence { value } else { none }
+    }
+
+    history.learn(value)
+    since_doubt += 1
+  }
+}
+
 test "confidence lasts through a long run, and has to be earned again once it's lost" {
   var history = after([u32(9); 1000])
   expect history.guess(255, 0) == 9
