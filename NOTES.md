@@ -12,6 +12,7 @@ None.
 6. The numbers in the report are what the machine really did, and are the same on every run.
 7. `--early-loads` doesn't change the "no guessing" cycles.
 8. `--compare-values` changes no number for "no guessing" or for discarding, and nothing without `--early-loads`.
+9. With `--confidence` of 3 or more, no report depends on which of the periods that fit is followed.
 
 ## Other rules
 - The cache is direct-mapped, and any number of misses may be in flight. A load whose line is on its way waits for the rest of that time, and is slow if that's longer than a hit.

@@ -15,14 +15,17 @@ pub type History {
   step_count: Int where 0 <= it <= max_period = 0,
   // streaks[p - 1] is how many steps in a row have equaled the one p before.
   streaks: [u8; max_period] = [0; max_period],
+  // How many values it has learned since a guess was last found wrong. Both counts stop at 255.
+  since_doubt: u8 = 0,
   // Every value that it has learned, and those that it had when a guess was last found wrong.
   pub readonly values: ProofOnly<List<u32>> = proof_only([]),
   pub readonly doubted: ProofOnly<List<u32>> = proof_only([]),
 }
   claim @last == @values.last() and @step_count == min(max(@values.size - 1, 0), max_period)
-  claim @doubted.size <= @values.size
+  claim @since_doubt == min(@values.size - @doubted.size, 255)
   claim every i in 0..@step_count { @steps[i] == step_to(@values, @values.size - 1 - i) }
-  claim every i in 0..max_period { repeats(@values, @doubted.size, i + 1, @streaks[i]) }
+  claim every i in 0..max_period { repeats(@values, 0, i + 1, @streaks[i]) }
+  claim every i in 0..max_period { @streaks[i] == min(streak_of(@values, i + 1), 255) }
 
 spec fn step_to(values: [u32], at: Int) -> u32 {
   if 0 < at < values.size { values[at] -% values[at - 1] } else { 0 }
@@ -65,6 +68,7 @@ pub inline fn History.learn(edit self, value: u32) {
   claim @values == old @values + [value] and @doubted == old @doubted
 
   @values = proof_only(@values + [value])
+  @since_doubt = @since_doubt.saturating_add(1)
   previous = replace(edit @last, value) else return
   step = value -% previous
   for i in 0..max_period {
@@ -77,24 +81,24 @@ pub inline fn History.learn(edit self, value: u32) {
 }
 
 // Call this as soon as a guess is found wrong, so that later ones don't make the same mistake.
+// The streaks are kept, or a shorter period that fits by chance could keep winning the tie.
 pub fn History.lose_confidence(edit self) {
   claim @values == old @values and @doubted == @values
 
-  @streaks = [0; max_period]
+  @since_doubt = 0
   @doubted = @values
 }
 
-// Whether it has seen a value, and some pattern has held for `needed` steps in a row.
+// Whether it has seen a value, and some pattern has held for `needed` steps in a row since its
+// latest wrong guess.
 pub inline fn History.is_confident(self, needed: u8) -> Bool {
   claim if result { @has_earned(needed) }
 
-  @last is not none and @streaks.any(streak => streak >= needed)
+  @last is not none and @since_doubt >= needed and @streaks.any(streak => streak >= needed)
 }
 
 // Returns the value that's expected after `skipped` others.
 pub inline fn History.predict(self, skipped: Size) -> u32 {
-  claim result == @stepped_on(@best_period(), skipped + 1) % word_values
-
   // It follows the period that has held the longest, whatever guesses have been wrong.
   claim every period in 1..5 {
     if has_held_longest(@values, period) {
@@ -102,9 +106,22 @@ pub inline fn History.predict(self, skipped: Size) -> u32 {
     }
   }
 
+  // So does any period that has held for 3 steps. From that confidence up, the choice can't matter.
+  claim every period in 1..5 {
+    if streak_of(@values, period) >= 3 { result == @stepped_on(period, skipped + 1) % word_values }
+  }
+
   var value = @last else panic("a load that has never run can't be predicted")
   period = @best_period()
   proof @counts_steps(period, skipped + 1)
+  prove every other in 1..5 {
+    if @streaks[other - 1] >= 3 {
+      @stepped_on(other, skipped + 1) == @stepped_on(period, skipped + 1)
+    }
+  } by {
+    @long_streaks_agree(other, period, skipped + 1)
+  }
+
   for i in 0..period {
     invariant value == @counted(period, skipped + 1, i) % word_values
 
@@ -138,9 +155,19 @@ proof fn History.counts_steps(self, period: Period, count: Int) {
   if count > 0 { @counts_steps(period, count - 1) }
 }
 
+// This is also why it does no harm that streaks stop counting.
+proof fn History.long_streaks_agree(self, a: Period, b: Period, count: Int) {
+  require @streaks[a - 1] >= 3, @streaks[b - 1] >= 3, count >= 0
+  decreases count
+  claim @stepped_on(a, count) == @stepped_on(b, count)
+
+  if count > 0 { @long_streaks_agree(a, b, count - 1) }
+}
+
 // Of the periods with the longest streak, returns the shortest.
 inline fn History.best_period(self) -> Period {
   claim every streak in @streaks { streak <= @streaks[result - 1] }
+  claim every shorter in 1..result { @streaks[shorter - 1] < @streaks[result - 1] }
 
   var best: Period = 1
   for period in 2..max_period + 1 {
