@@ -588,3 +588,41 @@ test "an exact cycle is learned under both repairs, at a low confidence too" wit
     expect run_source(exact_cycle, "--confidence 1") == CommandResult { stdout: report }
   })
 }
+
+const wrapping_byte = """
+  ; Load 6's byte goes up by 16, and wraps. No byte puts load 7 outside memory.
+  add r9, r0, 0x80000
+  fill: stb r2, [r1]
+  add r2, r2, 16
+  add r1, r1, 64
+  blt r1, r9, fill
+  add r1, r0, 0
+  scan: ldb r2, [r1]
+  ldb r3, [r2+0xfff00]
+  add r1, r1, 64
+  blt r1, r9, scan
+  """
+
+test "a byte that wraps is guessed rightly, and causes no false fault" with scenarios {
+  with_tool(() => {
+    report = """
+      Halted after 65,539 instructions.
+
+                          cycles  gained  speedup  guesses  accuracy  repeated  false faults
+      no guessing          62877
+      selective repair     63342    -465    0.99x     4259    100.0%         0             0
+      discard later work   63342    -465    0.99x     4259    100.0%         0             0
+
+      selective repair         runs  slow  guesses  right  wrong  accuracy  repeated  gained
+      6: ldb r2, [r1]          8192  8192     4150   4150      0    100.0%         0    -465
+      7: ldb r3, [r2+1048320]  8192   386      109    109      0    100.0%         0    -761
+
+      discard later work       runs  slow  guesses  right  wrong  accuracy  repeated  gained
+      6: ldb r2, [r1]          8192  8192     4150   4150      0    100.0%         0    -465
+      7: ldb r3, [r2+1048320]  8192   386      109    109      0    100.0%         0    -761
+
+      """
+
+    expect run_source(wrapping_byte, "") == CommandResult { stdout: report }
+  })
+}
