@@ -134,6 +134,11 @@ inline fn Machine.execute_load(edit self, id: Id, access: Access) -> Delay? {
       and history.has_earned(old @design.confidence)
   }
 
+  // A byte load is never guessed to hold more than 255.
+  claim if @guesses.own[place(id)] != 0 and not access.is_word {
+    @core().work(id).outcome.value <= 255
+  }
+
   // Its guess isn't due to be checked before its line has come from memory.
   claim if @guesses.own[place(id)] != 0 {
     @cache.has_line_by(access.address, @replies[place(id)].arrives_at)

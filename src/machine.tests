@@ -101,6 +101,40 @@ test "comparing values changes only selective repair with early loads" (seed: u3
   }
 }
 
+// Instruction 1 reads each byte from a cache line of its own. No byte puts 2 outside memory.
+fn byte_scan(bytes: [u8]) -> Program {
+  var source = """
+    .memory 0x2000
+    add r9, r0, {64 * bytes.size}
+    scan: ldb r2, [r1]
+    ldb r3, [r2+0x1f00]
+    add r1, r1, 64
+    blt r1, r9, scan
+    """
+
+  for at, byte in bytes { source.add("\n.bytes {64 * at}, {byte}") }
+  assemble(source)
+}
+
+test "no guess of a byte gives an address that a byte couldn't" (bytes: [u8; 24], seed: u32) {
+  var rng = random.new(seed)
+  (sample, design) = (byte_scan(bytes), random_design(edit rng))
+  expect run(sample, design, Policy { repair: each(Repair.all) }, none).tallies[1].false_faults == 0
+  expect_plain_run(sample, design, 200)
+}
+
+test "a short cycle of a byte's steps is always guessed rightly, however it wraps" (
+  start: u8,
+  steps: [u8; 4],
+) {
+  period = each(1..5)
+  var bytes: List<u8> = [start]
+  for i in 0..60 { bytes.push(bytes[i] +% steps[i % period]) }
+  tally =
+    run(byte_scan(bytes), Design { window: 16 }, Policy { repair: :selective }, none).tallies[1]
+  expect tally.wrong == 0 and tally.right >= 45
+}
+
 fn cycles_of(source: Str) -> Int {
   run(assemble(".memory 256\n{source}"), Design {}, Policy {}, none).cycles
 }

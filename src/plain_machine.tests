@@ -33,9 +33,10 @@ type Work {
 }
 
 // All of a load's committed values, and how many there were when a guess was last wrong.
-type Past { values: List<Int> = [], doubted_at: Int = 0 }
+// Its steps and guesses are taken modulo `modulus`.
+type Past { modulus: Int, values: List<Int> = [], doubted_at: Int = 0 }
 
-fn Past.step(self, at: Int) -> Int { (@values[at] - @values[at - 1]).floor_mod(word_values) }
+fn Past.step(self, at: Int) -> Int { (@values[at] - @values[at - 1]).floor_mod(@modulus) }
 
 // How many steps in a row have fitted the period, counting only those from `since` on.
 fn Past.streak(self, period: Int, since: Int) -> Int {
@@ -55,7 +56,7 @@ fn Past.guess(self, confidence: Int, skipped: Int) -> Int? {
   for _ in 0..=skipped {
     at = future.values.size
     step = if at > period { future.step(at - period) } else { 0 }
-    future.values.push((future.values[at - 1] + step) % word_values)
+    future.values.push((future.values[at - 1] + step) % @modulus)
   }
 
   future.values.last()
@@ -93,7 +94,7 @@ pub fn time_plainly(
     policy,
     memory: program.image,
     tallies: List.filled(size, Tally {}),
-    pasts: List.filled(size, Past {}),
+    pasts: program.code.map(code => Past { modulus: 256.pow(size_of(code)) }),
     counters: List.filled_by(size, i => if program.code[i].k <= i { 2 } else { 1 }),
   }
 
