@@ -101,6 +101,7 @@ X is a register, a number or both, as in `r3`, `0x40` or `r3-4`. A division by z
 ## The machine
 - Instructions start out of order, oldest first, and commit in order. A multiplication takes 3 cycles, a division 12, a load that hits the cache 3, and the rest 1.
 - For each load, it remembers the last value and the four steps before it, and looks for steps that repeat with a period of 1 to 4. That covers constants, strides and short cycles. A guess follows the period that has held for the most steps in a row, counting those from before a wrong guess too, and ties go to the shortest. Its confidence is how many steps in a row have fitted since its latest wrong guess.
+- For `ldb`, steps and guesses are taken modulo 256. So 240 to 0 is a step of 16, and keeps the load's confidence.
 - A slow load is guessed if it's confident enough and a bit of the mask is free. Each result's mask is the union of its operands', including one that's passed through memory, or that a spared load was compared with.
 - When memory answers, a right guess is cleared from every mask. After a wrong one, selective repair restarts the instructions that have its bit, while discarding fetches all later ones again.
 
@@ -117,6 +118,7 @@ NOTES.md has the finer points of the timing.
 - **A load that would clash is spared just when `--compare-values` is on, both values can be used, and their shared bytes agree.** Sparing itself undoes nothing, and changes no result that's in use. But either value may be a guess, and a wrong one is repaired as usual.
 - **A load is guessed only if it's slow and has earned confidence.** Slow means that its cache line is missing, or won't arrive in the time of a hit. Earned means that its last `--confidence` steps have fitted one pattern, since it last lost confidence.
 - **The predictor follows the period that has held for the most steps in a row,** wrong guesses or not, and the shortest if there's a tie. Its answer is the last value, stepped on by repeating that many of the last steps. All periods that have held for 3 steps give the same answer, so the choice matters only with `--confidence` of 2 or less.
+- **A byte load is never guessed to hold more than 255.** Its steps and the predictor's answer are taken modulo 256, and a word's modulo 2³².
 - **Decoding a byte program never crashes or hangs.** A file is accepted exactly when its header, instructions and branch targets are valid and its data fits in its memory. The result has just the file's memory size, instructions and data. A valid instruction's bytes read back as that instruction, and no other bytes decode. The whole file is read before any of this, so a huge one can still use up memory.
 
 The proofs don't say that the machine never stalls or panics, that it ever guesses or starts a load early, or how long anything takes. To read them, start with src/soundness.stet, which has what each of the machine's steps keeps true. The lemmas are in src/proofs/.

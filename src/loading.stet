@@ -39,7 +39,12 @@ inline fn Machine.place_store(edit self, id: Id) {
   proof {
     prove spared.work(id) == earlier.work(id)
     prove spared.a_of(id) == earlier.a_of(id)
-    unfold @core().work(id)
+    prove not has(@unplaced, id)
+    prove @core().work(id) == spared.work(id).placed_at(spared.address_of(id)) by {
+      unfold @core().work(id)
+      unfold spared.work(id)
+    }
+
     placed(earlier, spared, @core(), id)
   }
 }

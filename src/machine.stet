@@ -78,6 +78,11 @@ type Machine {
   histories: List<History>,
   tallies: List<Tally>,
 }
+  // Just the byte loads have histories of bytes.
+  claim @histories.size == @program.code.size
+  claim every index, history in @histories {
+    (history.width == :byte) == (@program.code[index].op == :load_byte)
+  }
 
 const no_feeder: Id = -1
 const after_halt = Int.max_value()
@@ -104,7 +109,9 @@ pub fn run(program: Program, design: Design, policy: Policy, limit: Int?) -> Run
     branch_counters: List.filled_by(program.code.size, index => {
       if program.code[index].k <= index { 2 } else { 1 }  // A backward branch is probably a loop.
     }),
-    histories: List.filled(program.code.size, History.new()),
+    histories: program.code.map(
+      each => History.new(if each.op == :load_byte { :byte } else { :word })
+    ),
     tallies: List.filled(program.code.size, Tally {}),
   }
 
@@ -188,6 +195,7 @@ inline fn Machine.fetch_one(edit self) -> Op {
   }
 
   id = @window.add(index, fetched)
+  prove has(@window.waiting, id)
   @is_active = true
   @fetch_index += 1
   @fetched_as_taken &= ~only(id)
@@ -201,6 +209,10 @@ inline fn Machine.fetch_one(edit self) -> Op {
   }
 
   proof earlier.look_at(id)
+  spec later = @core()
+  prove id == earlier.window.next
+  prove has(later.window.waiting, id)
+  prove later.work(id).is_waiting by { unfold later.work(id) }
   proof fetched_one(earlier, @core())
   fetched.op
 }

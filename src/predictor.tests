@@ -1,5 +1,5 @@
 fn after(values: [u32]) -> History {
-  var history = History.new()
+  var history = History.new(:word)
   for value in values { history.learn(value) }
   history
 }
@@ -23,6 +23,14 @@ test next_of {
   [0, 1, 2, 10, 11, 12, 20], 3 => 21
 }
 
+test "a byte's step from 240 to 0 is 16, and keeps its confidence" {
+  var history = History.new(:byte)
+  for value in [u32(176), 192, 208, 224, 240] { history.learn(value) }
+  expect history.guess(3, 0) == 0 and history.guess(3, 17) == 16
+  history.learn(0)
+  expect history.guess(4, 0) == 16
+}
+
 type Cycle = List<u32> where 1 <= it.size <= 4
 
 test "any short cycle of steps is followed any distance ahead" (
@@ -43,7 +51,7 @@ test "a wrong guess costs a cycle its confidence, and never its period" (
   doubts: [Bool; 24],
 ) {
   (size, shape, confidence) = (each(1..5), each(0..16), u8(each(0..4)))
-  var history = History.new(), value: u32 = 0, since_doubt = 0
+  var history = History.new(:word), value: u32 = 0, since_doubt = 0
   for at in 0..12 + doubts.size {
     value +%= if (shape >> (at % size)) & 1 == 1 { other_step } else { 0 }
     if at >= 12 {
