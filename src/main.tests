@@ -626,3 +626,38 @@ test "a byte that wraps is guessed rightly, and causes no false fault" with scen
     expect run_source(wrapping_byte, "") == CommandResult { stdout: report }
   })
 }
+
+const gappy_data = """
+  ; Has data with a gap of zeros, data that ends in zeros, and a branch to its end.
+  .memory 0x100
+  .words 4, 0x1ff
+  .bytes 47, 7, 8
+  .bytes 82, 0
+  ldw r1, [4]
+  top: sub r1, r1, 0x100
+  bge r1, r2, end
+  beq r0, r0, top
+  end:
+  """
+
+test "list prints the memory's size, a label for the end, and the data" with scenarios {
+  with_tool(() => {
+    listing = """
+      .memory 256
+      0: ldw r1, [4]
+      1: sub r1, r1, 256
+      2: bge r1, r2, 4
+      3: beq r0, r0, 1
+      4:
+      .bytes 0, 0, 0, 0, 0, 255, 1, 0, 0, 0, 0, 0, 0, 0, 0, 0, 0
+      .bytes 32, 0, 0, 0, 0, 0, 0, 0, 0, 0, 0, 0, 0, 0, 0, 0, 7
+      .bytes 48, 8, 0, 0, 0, 0, 0, 0, 0, 0, 0, 0, 0, 0, 0, 0, 0
+      .bytes 80, 0, 0, 0
+
+      """
+
+    write_file("source", gappy_data)
+    expect run_command("assemble source -o p") == CommandResult {}
+    expect run_command("list p") == CommandResult { stdout: listing }
+  })
+}

@@ -28,6 +28,9 @@ try_example() {
   mv out "$1.txt"
   expect_exit 0 "$PROGRAM" run "$1.bin"
   cmp out "$1.txt"
+  "$PROGRAM" list "$1.bin" > listing.s
+  expect_exit 0 "$PROGRAM" assemble listing.s -o copy.bin
+  cmp copy.bin "$1.bin"
 }
 
 try_example list 'out 1918935452'
