@@ -1,3 +1,6 @@
+import random
+import ./samples { wild_program }
+
 test "labels, comments, data and every form" {
   source = """
     ; A comment may have a colon: like this one.
@@ -41,6 +44,37 @@ test "any instruction's text assembles to that instruction" (original: Instructi
   }
 
   expect assemble("{usable}").code == [usable]
+}
+
+// Data comes in pieces, so that it has gaps of any length at any place, and may end in one.
+type Piece = zeros(u8) | bytes(List<u8>)
+
+test "any program's listing assembles to the same bytes" (
+  seed: u32,
+  pieces: List<Piece>,
+  memory_size: MemorySize,
+) {
+  var rng = random.new(seed), image = List<u8>()
+  for piece in pieces {
+    match piece {
+      :zeros(count) => image.grow_by(count, 0)
+      :bytes(bytes) => image.extend(bytes)
+    }
+  }
+
+  image.truncate(memory_size)
+  original = Program { code: wild_program(edit rng).code, memory_size, image }
+  expect assemble(original.listing()).encode() == original.encode()
+}
+
+test "every branch keeps its target when a line is added above a listing" (seed: u32) {
+  var rng = random.new(seed)
+  original = wild_program(edit rng)
+  moved = original.code.map(each => {
+    if each.op.form == :branch { Instruction { ..each, k: each.k + 1 } } else { each }
+  })
+
+  expect assemble("out r0\n{original.listing()}").code[1..] == moved
 }
 
 // The decoder's claims take "valid" from its own helper, so this says it another way.
