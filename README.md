@@ -30,7 +30,7 @@ An emulator of a processor that guesses the values of slow loads, and runs depen
 | false faults | Faults that rested on a wrong guess or a clashing load, and were dropped |
 | gained | For a run, the cycles saved over no guessing. For a load, how many more the run takes if that load alone is never guessed. It can be negative |
 
-Change the machine with the options that `tmp/main run --help` lists, as in `tmp/main run tmp/list.bin --guesses 16 --confidence 2`. A program that never halts needs `--limit N`. `tmp/main list tmp/list.bin` prints the instructions. In examples/, lookup.s has work that a wrong guess needn't disturb, and scattered.s can't be guessed at all.
+Change the machine with the options that `tmp/main run --help` lists, as in `tmp/main run tmp/list.bin --guesses 16 --confidence 2`. A program that never halts needs `--limit N`. In examples/, lookup.s has work that a wrong guess needn't disturb, and scattered.s can't be guessed at all.
 
 The exit code is 1 if the program faults, 2 for bad input, and 3 if a result can't be written.
 
@@ -96,6 +96,8 @@ There are 16 registers of 32 bits, and r0 is always 0. Arithmetic is unsigned an
 
 X is a register, a number or both, as in `r3`, `0x40` or `r3-4`. A division by zero, an address outside memory or a misaligned word is a fault, which ends the program. To write byte programs with another tool, see the tops of src/program.stet and src/instruction.stet.
 
+`tmp/main list tmp/list.bin` prints a whole source, which assembles to the same byte program. It has `.memory`, the instructions with their numbers as labels, a label for the end if a branch goes there, and the data as `.bytes` in rows of 16. A row of zeros is left out, unless it's the last.
+
 **A byte program doesn't record the length of its data.** A file that's cut short there is accepted, and runs with zeros for the missing bytes.
 
 ## The machine
@@ -130,6 +132,7 @@ The rest is only tested:
 - That `--early-loads` leaves the "no guessing" run alone, that discarding meets no clash, and that `--compare-values` changes only selective repair with early loads.
 - That src/meaning.stet says what "Programs" does above. The machine's results are compared with a separate plain interpreter's.
 - That the valid instructions are just those that a source can have.
+- That a listing assembles to the same byte program, on random programs and on the largest data.
 - The assembler, the writing of byte programs and the command line have tests of their own.
 - slow/cores.sh, which is run by hand, checks that a report's runs are spread over the cores.
 

@@ -19,6 +19,7 @@ test "labels, comments, data and every form" {
 
   assembled = assemble(source)
   expect assembled.listing().lines() == [
+    ".memory 12",
     "0: ldw r1, [r2+16]",
     "1: add r1, r1, r3-1",
     "2: stb r1, [8]",
@@ -26,6 +27,8 @@ test "labels, comments, data and every form" {
     "4: blt r1, r2, 0",
     "5: out r15",
     "6: halt",
+    "7:",
+    ".bytes 0, 0, 255, 0, 0, 4, 3, 2, 1, 255, 255, 255, 255",
   ]
 
   expect assembled.memory_size == 12
@@ -44,6 +47,17 @@ test "any instruction's text assembles to that instruction" (original: Instructi
   }
 
   expect assemble("{usable}").code == [usable]
+}
+
+fn listing_of(source: Str) -> Text { assemble(".memory 64\n{source}").listing() }
+
+test listing_of {
+  ""                               => ".memory 64\n"
+  "add r1, r0, 1"                  => ".memory 64\n0: add r1, r0, 1\n"
+  "beq r0, r0, 0"                  => ".memory 64\n0: beq r0, r0, 0\n"
+  "beq r0, r0, 1\nbne r0, r0, 2\n" => ".memory 64\n0: beq r0, r0, 1\n1: bne r0, r0, 2\n2:\n"
+  ".bytes 16, 0"                   => ".memory 64\n.bytes 16, 0\n"
+  ".bytes 31, 0"                   => ".memory 64\n.bytes 16{", 0".repeat(16)}\n"
 }
 
 // Data comes in pieces, so that it has gaps of any length at any place, and may end in one.
@@ -115,7 +129,8 @@ test mistake_in {
 }
 
 test "a comment ends at a lone carriage return" {
-  expect assemble("; Prints a zero.\rout r1\rhalt\r").listing() == "0: out r1\n1: halt\n"
+  expect assemble("; Prints a zero.\rout r1\rhalt\r").listing()
+    == ".memory 1048576\n0: out r1\n1: halt\n"
 }
 
 table LineEnding | text: Str {

@@ -12,7 +12,7 @@ import ./study { Study }
 type Command =
   | run(program: cli.File, Design, Stop)  // run a byte program, and report what guessing gains
   | assemble(source: cli.File, Assemble)  // turn a text file into a byte program
-  | list(program: cli.File)               // print a byte program's instructions
+  | list(program: cli.File)               // print a byte program as a source
 
 type Limit = Int where it >= 1
 

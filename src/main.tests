@@ -13,7 +13,7 @@ fn refusal(message: Str) -> CommandResult {
 test "list prints a byte program, and refuses other files" with scenarios {
   with_tool(() => {
     write_file("p", concat(["GUES", [0, 0, 0, 0, 1, 0, 0, 0], [1, 0, 3, 0, 0, 0, 0, 0]]))
-    expect run_command("list p") == CommandResult { stdout: "0: out r3\n" }
+    expect run_command("list p") == CommandResult { stdout: ".memory 0\n0: out r3\n" }
     write_file("short", "GUES")
     expect run_command("list short") == refusal("short: the program is cut short")
     expect run_command("list x") == refusal("\"x\": no such file or folder")
@@ -24,7 +24,8 @@ test "assemble writes a byte program, or names the bad line" with scenarios {
   with_tool(() => {
     write_file("good.s", "top: ldw r1, [r1+4]\nbne r1, r0, top\n.words 4, 8")
     expect run_command("assemble good.s -o p") == CommandResult {}
-    expect run_command("list p").stdout == "0: ldw r1, [r1+4]\n1: bne r1, r0, 0\n"
+    expect run_command("list p").stdout
+      == ".memory 1048576\n0: ldw r1, [r1+4]\n1: bne r1, r0, 0\n.bytes 0, 0, 0, 0, 0, 8, 0, 0, 0\n"
     expect run_command("assemble good.s -o good.s")
       == refusal("good.s: the output would replace the source")
     expect run_command("assemble good.s -o missing/p").exit_code == 3

@@ -11,6 +11,7 @@ must not panic
 
 const magic = "GUES"
 const header_size = 12
+const row_size = 16  // Of the data in a listing.
 
 // The machine has 24 address lines.
 pub const max_memory_size = 1 << 24
@@ -102,8 +103,23 @@ pub fn Program.encode(self) -> List<u8> {
   bytes
 }
 
+// Returns a source that assembles to this program. Each instruction's number is its label.
 pub fn Program.listing(self) -> Text {
-  var text = ""
+  var text = ".memory {@memory_size}\n"
   for index, each in @code { text.add("{index}: {each}\n") }
+  if @code.any(each => each.op.form == :branch and each.k == @code.size) {
+    text.add("{@code.size}:\n")
+  }
+
+  for address in 0..@image.size by row_size {
+    row = @image[address..].first_items(row_size)
+
+    // The last row gives the data its length, so it stays even if it's all zeros.
+    if row.all(byte => byte == 0) and address + row.size < @image.size { continue }
+    text.add(".bytes {address}")
+    for byte in row { text.add(", {byte}") }
+    text.add("\n")
+  }
+
   text
 }

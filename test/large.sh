@@ -39,6 +39,9 @@ awk 'BEGIN { for (i = 0; i < 500000; i++) print "ldb r2, [" i "]\nadd r1, r1, r2
 "$PROGRAM" assemble long.s -o long.bin
 "$PROGRAM" run long.bin > report
 grep -qx 'out 500000' report
+"$PROGRAM" list long.bin > listing.s
+"$PROGRAM" assemble listing.s -o copy.bin
+cmp copy.bin long.bin
 
 # Half of the rows have the key 4, and the last load clashes when a guess misses that.
 cat > count.s <<'END'
@@ -77,3 +80,9 @@ grep -qx 'out 1' compared
 [ "$(grep -E '^(no guessing|discard)' compared | tr -s ' ')" = "$(grep -E '^(no guessing|discard)' early | tr -s ' ')" ]
 clashes() { awk '/^selective repair/ { print $NF; exit }' "$1"; }
 [ "$(clashes compared)" -lt "$(($(clashes early) / 10))" ]
+
+# The largest data, with no row of zeros, comes back from its listing.
+{ printf 'GUES\0\0\0\1\0\0\0\0'; yes 'sixteen MiB' | head -c 16777216; } > full.bin
+"$PROGRAM" list full.bin > full.s
+"$PROGRAM" assemble full.s -o copy.bin
+cmp copy.bin full.bin
