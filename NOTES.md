@@ -15,6 +15,7 @@ None.
 9. With `--confidence` of 3 or more, no report depends on which of the periods that fit is followed.
 10. A byte load is never guessed to hold more than 255.
 11. Assembling a listing gives back the same byte program, byte for byte.
+12. `--skip-load-gains` changes nothing in a report but each load's `gained`.
 
 ## Other rules
 - The cache is direct-mapped, and any number of misses may be in flight. A load whose line is on its way waits for the rest of that time, and is slow if that's longer than a hit.

@@ -34,7 +34,7 @@ Change the machine with the options that `tmp/main run --help` lists, as in `tmp
 
 The exit code is 1 if the program faults, 2 for bad input, and 3 if a result can't be written.
 
-One core emulates about 30 million instructions a second. A report takes three runs, and two more for each load that's guessed, which are spread over all cores.
+One core emulates about 30 million instructions a second. A report takes three runs, and two more for each load that's guessed, which are spread over all cores. With `--skip-load-gains` it takes just the three. Each load's `gained` is then `-`, and every other value is the same.
 
 ## Early loads
 A load usually waits until every older store is *certain*: its address is known and rests on no guess, and the stores before it are certain too. So guessing does little for a program that stores at guessed addresses. The keys in examples/histogram.s are guessed 99.3% right, and its speedup is 1.00x.
@@ -134,6 +134,7 @@ The rest is only tested:
 - That the valid instructions are just those that a source can have.
 - That a listing assembles to the same byte program, on random programs and on the largest data.
 - The assembler, the writing of byte programs and the command line have tests of their own.
+- That `--skip-load-gains` changes no other value, and reports on a loop of 8,192 loads in a few seconds at most.
 - slow/cores.sh, which is run by hand, checks that a report's runs are spread over the cores.
 
 At run time, each run that guesses is also checked, when it ends, to have the same output, registers, memory and ending as the run that doesn't.

@@ -10,14 +10,15 @@ import ./study { Study }
 
 // Emulates a processor that guesses the values of slow loads.
 type Command =
-  | run(program: cli.File, Design, Stop)  // run a byte program, and report what guessing gains
-  | assemble(source: cli.File, Assemble)  // turn a text file into a byte program
-  | list(program: cli.File)               // print a byte program as a source
+  | run(program: cli.File, Design, Extent)  // run a byte program, and report what guessing gains
+  | assemble(source: cli.File, Assemble)    // turn a text file into a byte program
+  | list(program: cli.File)                 // print a byte program as a source
 
 type Limit = Int where it >= 1
 
-data Stop {
-  limit: Limit?,  // stop after this many instructions
+data Extent {
+  limit: Limit?,          // stop after this many instructions
+  skip_load_gains: Bool,  // don't measure each load's gain, so that a report takes just three runs
 }
 
 data Assemble {
@@ -25,7 +26,7 @@ data Assemble {
 }
 
 Command is cli.Cli
-Stop is cli.Cli
+Extent is cli.Cli
 Assemble is cli.Cli { out as "-o --out FILE" }
 
 // Each case holds the message for the user.
@@ -55,16 +56,16 @@ fn print(text: Str) {
 }
 
 // Returns 1 if the program faults, and otherwise 0.
-fn run_file(path: Path, design: Design, limit: Limit?) -> u8 {
+fn run_file(path: Path, design: Design, extent: Extent) -> u8 {
   loaded = read_program(path)
-  results = Study.of(loaded, design, limit)
+  results = Study.of(loaded, design, extent.limit, extent.skip_load_gains)
   print(report.describe(loaded, results))
   if results.baseline.state.ending is some(:faulted(_, _)) { 1 } else { 0 }
 }
 
 fn perform(command: Command) -> u8 {
   match command {
-    :run(file, design, stop) => return run_file(file.path(), design, stop.limit)
+    :run(file, design, extent) => return run_file(file.path(), design, extent)
     :assemble(source, options) => assemble_file(source.path(), options.out.path())
     :list(file) => print(read_program(file.path()).listing())
   }

@@ -105,7 +105,10 @@ fn expect_plain_report(sample: Program, design: Design) {
   with_tool(() => {
     write_file("p", sample.encode())
     printed = run_command("run p --limit 80 {options_for(design)}")
-    expect cells_of(printed.stdout) == report_plainly(sample, design, 80)
+    expect cells_of(printed.stdout) == report_plainly(sample, design, 80, skips_load_gains: false)
+    skipped = run_command("run p --limit 80 {options_for(design)} --skip-load-gains")
+    expect cells_of(skipped.stdout) == report_plainly(sample, design, 80, skips_load_gains: true)
+    expect skipped.exit_code == printed.exit_code
   })
 }
 
@@ -660,5 +663,52 @@ test "list prints the memory's size, a label for the end, and the data" with sce
     write_file("source", gappy_data)
     expect run_command("assemble source -o p") == CommandResult {}
     expect run_command("list p") == CommandResult { stdout: listing }
+  })
+}
+
+test "skipping the loads' gains keeps the totals, beside other options" with scenarios {
+  with_tool(() => {
+    report = """
+      Halted after 65,539 instructions.
+
+                          cycles  gained  speedup  guesses  accuracy  repeated  false faults  early  clashes
+      no guessing          62877
+      selective repair     63341    -464    0.99x     4259    100.0%         0             0      0        0
+      discard later work   63341    -464    0.99x     4259    100.0%         0             0      0        0
+
+      selective repair         runs  slow  guesses  right  wrong  accuracy  repeated  gained  early  clashes
+      6: ldb r2, [r1]          8192  8192     4149   4149      0    100.0%         0       -      0        0
+      7: ldb r3, [r2+1048320]  8192   386      110    110      0    100.0%         0       -      0        0
+
+      discard later work       runs  slow  guesses  right  wrong  accuracy  repeated  gained  early  clashes
+      6: ldb r2, [r1]          8192  8192     4149   4149      0    100.0%         0       -      0        0
+      7: ldb r3, [r2+1048320]  8192   386      110    110      0    100.0%         0       -      0        0
+
+      """
+
+    expect run_source(wrapping_byte, "--skip-load-gains --early-loads --confidence 2")
+      == CommandResult { stdout: report }
+  })
+}
+
+test "skipping the loads' gains also skips those of loads that are never guessed" with scenarios {
+  with_tool(() => {
+    report = """
+      Halted after 4 instructions.
+
+                          cycles  gained  speedup  guesses  accuracy  repeated  false faults
+      no guessing            116
+      selective repair       116       0    1.00x        0         -         0             0
+      discard later work     116       0    1.00x        0         -         0             0
+
+      selective repair  runs  slow  guesses  right  wrong  accuracy  repeated  gained
+      0: ldw r1, [4]       1     1        0      0      0         -         0       -
+
+      discard later work  runs  slow  guesses  right  wrong  accuracy  repeated  gained
+      0: ldw r1, [4]         1     1        0      0      0         -         0       -
+
+      """
+
+    expect run_source(gappy_data, "--skip-load-gains") == CommandResult { stdout: report }
   })
 }

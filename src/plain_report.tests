@@ -13,7 +13,12 @@ pub fn cells_of(report: Str) -> List<Text> {
   })
 }
 
-pub fn report_plainly(program: Program, design: Design, limit: Int) -> List<Text> {
+pub fn report_plainly(
+  program: Program,
+  design: Design,
+  limit: Int,
+  skips_load_gains: Bool,
+) -> List<Text> {
   finish = interpret(program, limit)
   baseline = time_plainly(program, design, Policy {}, limit).0
   var lines = finish.output.map(value => "out {value}"), tables = List<Text>()
@@ -44,7 +49,8 @@ pub fn report_plainly(program: Program, design: Design, limit: Int) -> List<Text
     for index, tally in tallies {
       if tally == Tally {} { continue }
       without = time_plainly(program, design, Policy { repair, never_guessed: index }, limit).0
-      ending = "{without - cycles}{early_counts(design, [tally])}"
+      gained = if skips_load_gains { "-" } else { "{without - cycles}" }
+      ending = "{gained}{early_counts(design, [tally])}"
       tables.push("{index}: {program.code[index]} | {counts_of(tally)} | {ending}")
     }
   }

@@ -87,7 +87,7 @@ fn describe_loads(program: Program, study: Study, trial: Trial) -> Text {
         "{tally.wrong}",
         accuracy(tally.right, tally.wrong),
         "{tally.repeated}",
-        "{gained}",
+        if gained is some(cycles) { "{cycles}" } else { "-" },
       ] + early_cells(study, [load])
     )
   }

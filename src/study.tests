@@ -30,8 +30,9 @@ test "the gain goes to the load whose guess earned it, and not to the one that s
 
   study = Study.of(assemble(source), Design {}, 400)
   [unused, needed] = study.trials[0].loads else panic("there are two loads")
-  expect unused.tally.right > 0 and unused.gained <= 0
-  expect needed.gained == study.baseline.cycles - study.trials[0].cycles and needed.gained > 5000
+  expect unused.tally.right > 0 and unused.gained is some(cycles) and cycles <= 0
+  whole_gain = study.baseline.cycles - study.trials[0].cycles
+  expect needed.gained == whole_gain and whole_gain > 5000
 }
 
 test "a load that only clashes on a wrong path is listed" {

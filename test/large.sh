@@ -86,3 +86,14 @@ clashes() { awk '/^selective repair/ { print $NF; exit }' "$1"; }
 "$PROGRAM" list full.bin > full.s
 "$PROGRAM" assemble full.s -o copy.bin
 cmp copy.bin full.bin
+
+# An unrolled loop. Measuring its guessed loads' gains would take thousands of runs, and minutes.
+awk 'BEGIN {
+  print "add r9, r0, 100\ntop:"
+  for (i = 0; i < 8192; i++) print "ldw r1, [" 64 * i "]\nadd r2, r2, r1"
+  print "add r8, r8, 1\nblt r8, r9, top"
+}' > unrolled.s
+"$PROGRAM" assemble unrolled.s -o unrolled.bin
+(ulimit -t 10 && "$PROGRAM" run unrolled.bin --skip-load-gains > report)
+[ "$(grep -c 'ldw .* -$' report)" -eq 16384 ]
+[ "$(grep -c 'ldw .* 100.0% ' report)" -gt 4000 ]
