@@ -61,3 +61,7 @@ expect_text err 'no such file or folder'
 
 expect_exit 0 "$PROGRAM" --help
 expect_text out usage
+
+# Nor must help that's lost.
+expect_exit 3 sh -c '"$PROGRAM" --help > /dev/full'
+expect_text err 'output was lost'
