@@ -78,6 +78,10 @@ fn report_error(exit_code: u8, message: Str) -> u8 {
 }
 
 fn main() -> u8 {
+  // All of standard output goes through `print`, which says if it's lost. Even cli prints none.
+  claim never uses Stdout except [print, cli.read, cli.report]
+  claim Console.print never called and Console.line never called
+
   command = cli.read<Command>("guess") catch e { return cli.report(e) }
   perform(command) catch failure {
     match failure {

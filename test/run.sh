@@ -62,6 +62,17 @@ expect_text err 'no such file or folder'
 expect_exit 0 "$PROGRAM" --help
 expect_text out usage
 
-# Nor must help that's lost.
-expect_exit 3 sh -c '"$PROGRAM" --help > /dev/full'
-expect_text err 'output was lost'
+expect_lost() {
+  expect_exit 3 sh -c '"$PROGRAM" "$@" > /dev/full' sh "$@"
+  expect_text err 'output was lost'
+}
+
+# Nothing else that's lost looks like a crash or a success: a listing, or any way to ask for help.
+expect_lost list list.bin
+for command in '' $("$PROGRAM" --help | awk '/^  [a-z]/ { print $1 }'); do
+  for arguments in "$command --help" "$command -h" "help $command"; do
+    expect_exit 0 "$PROGRAM" $arguments
+    expect_text out "usage: guess $command"
+    expect_lost $arguments
+  done
+done
