@@ -32,7 +32,7 @@ An emulator of a processor that guesses the values of slow loads, and runs depen
 
 Change the machine with the options that `tmp/main run --help` lists, as in `tmp/main run tmp/list.bin --guesses 16 --confidence 2`. A program that never halts needs `--limit N`. In examples/, lookup.s has work that a wrong guess needn't disturb, and scattered.s can't be guessed at all.
 
-The exit code is 1 if the program faults, 2 for bad input, and 3 if a result can't be written.
+The exit code is 1 if the program faults, 2 for bad input, and 3 if a result or the help can't be written.
 
 One core emulates about 30 million instructions a second. A report takes three runs, and two more for each load that's guessed, which are spread over all cores. With `--skip-load-gains` it takes just the three. Each load's `gained` is then `-`, and every other value is the same.
 

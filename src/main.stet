@@ -73,6 +73,17 @@ fn perform(command: Command) -> u8 {
   0
 }
 
+// Returns the exit code.
+fn follow_arguments() -> u8 {
+  command = cli.read<Command>("guess", prints_help: false) catch e {
+    if e.reason != :help { return cli.report(e) }
+    print(e.help.map(line => "{line.unquoted()}\n").join(""))
+    return 0
+  }
+
+  perform(command)
+}
+
 fn report_error(exit_code: u8, message: Str) -> u8 {
   io.report(exit_code, "guess: {system.unquoted_line(message)}")
 }
@@ -82,8 +93,7 @@ fn main() -> u8 {
   claim never uses Stdout except [print, cli.read, cli.report]
   claim Console.print never called and Console.line never called
 
-  command = cli.read<Command>("guess") catch e { return cli.report(e) }
-  perform(command) catch failure {
+  follow_arguments() catch failure {
     match failure {
       :bad_input(message) => report_error(2, message)
       :write_failed(message) => report_error(3, message)
