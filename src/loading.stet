@@ -29,9 +29,7 @@ inline fn Machine.place_store(edit self, id: Id) {
   proof earlier.look_at(id)
   if @design.compare_values { @spare_loads(id) }
   spec spared = @core()
-  prove spared.has_spared_loads(earlier, id) by {
-    if not earlier.compares_values { earlier.nothing_to_spare(id) }
-  }
+  prove spared.has_spared_loads(earlier, id)
 
   outcome = @window.entries[slot_of(id)].outcome
   @window.set_outcome(id, Outcome { ..outcome, address: @access_of(id).address })
@@ -40,10 +38,7 @@ inline fn Machine.place_store(edit self, id: Id) {
     prove spared.work(id) == earlier.work(id)
     prove spared.a_of(id) == earlier.a_of(id)
     prove not has(@unplaced, id)
-    prove @core().work(id) == spared.work(id).placed_at(spared.address_of(id)) by {
-      unfold @core().work(id)
-      unfold spared.work(id)
-    }
+    prove @core().work(id) == spared.work(id).placed_at(spared.address_of(id))
 
     placed(earlier, spared, @core(), id)
   }

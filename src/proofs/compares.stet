@@ -119,11 +119,6 @@ proof fn replies_are_no_operands(earlier: Core, later: Core, load: Int, store: I
   claim later.a_of(store) == earlier.a_of(store) and later.b_of(store) == earlier.b_of(store)
 }
 
-proof fn Core.nothing_to_spare(self, store: Int) {
-  require @is_sound(), every load in store + 1..@window.next { not @has_missed(load, store) }
-  claim @has_spared_loads(self, store)
-}
-
 proof fn loads_spared(
   earlier: Core,
   passed: Core,
