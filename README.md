@@ -134,7 +134,7 @@ The rest is only tested:
 - That the valid instructions are just those that a source can have.
 - That a listing assembles to the same byte program, on random programs and on the largest data.
 - The assembler, the writing of byte programs and the command line have tests of their own.
-- That `--skip-load-gains` changes no other value, and reports on a loop of 8,192 loads in a few seconds at most.
+- That `--skip-load-gains` changes no other value, and that with it a loop of 8,192 loads takes under 10 seconds of processor time. It usually takes about 0.2.
 - slow/cores.sh, which is run by hand, checks that a report's runs are spread over the cores.
 
 At run time, each run that guesses is also checked, when it ends, to have the same output, registers, memory and ending as the run that doesn't.

@@ -1,4 +1,5 @@
 # Reviews
+The owner has decided all seven items below. Items 1, 4, 6 and 7 are mended. Item 2 is a rule in NOTES.md, and items 3 and 5 stay as they are, with their warnings in README.md.
 
 ## 2027-01-09, at 5c8cc1a: no bug found
 I tried these on the built program:
