@@ -13,6 +13,12 @@ inline fn Machine.place_stores(edit self) {
     proof @core().look_at(id)
     entry = @window.entries[slot_of(id)]
     if not (@window.has_value(entry.a_producer) and @is_certain(entry.a_producer)) { return }
+
+    // Without this step, the proof needs the longer search.
+    prove @core().has_value(entry.a_producer) and @core().mask_of(entry.a_producer) == 0 by {
+      unfold @core().work(entry.a_producer)
+    }
+
     @undo_clashes(id)
     @place_store(id)
   }

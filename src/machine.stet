@@ -265,6 +265,9 @@ inline fn Machine.launch(edit self, id: Id, cycles: Delay) {
   @window.start(id)
   @timers.set(id, @now, cycles)
   @is_active = true
+
+  // Without this step, the proof needs the longer search.
+  prove has(@timers.running, id) and not has(@window.waiting, id)
 }
 
 inline fn Machine.inherit_guesses(edit self, id: Id, producer: Id) {
