@@ -4,8 +4,8 @@ part of machine
 spec fn Core.has_committed_as(self, earlier: Core) -> Bool {
   @program == earlier.program
     and @limit == earlier.limit
-    and @allows_early_loads == earlier.allows_early_loads
-    and @compares_values == earlier.compares_values
+    and @early_loads == earlier.early_loads
+    and @compare_values == earlier.compare_values
     and @state == earlier.state
     and @window.oldest == earlier.window.oldest
 }
@@ -25,8 +25,8 @@ spec fn Core.differs_only_at(self, earlier: Core, id: Int) -> Bool {
     and agree(@running, earlier.running, id)
     and agree(@mispredicted, earlier.mispredicted, id)
     and agree(@fetched_as_taken, earlier.fetched_as_taken, id)
-    and agree(@unplaced, earlier.unplaced, id)
-    and every slot in 0..slot_count { slot == place(id) or @stores_the_same(earlier, slot) }
+    and agree(@uncertain_stores, earlier.uncertain_stores, id)
+    and every slot in 0..slot_count { slot == spec_slot_of(id) or @stores_the_same(earlier, slot) }
 }
 
 spec fn Core.stores_the_same(self, earlier: Core, slot: window.Slot) -> Bool {
@@ -39,14 +39,17 @@ spec fn Core.stores_the_same(self, earlier: Core, slot: window.Slot) -> Bool {
 }
 
 spec fn agree(a: Slots, b: Slots, apart_from: Int) -> Bool {
-  every slot in 0..slot_count { slot == place(apart_from) or has(a, slot) == has(b, slot) }
+  every slot in 0..slot_count {
+    slot == spec_slot_of(apart_from) or has(a, slot) == has(b, slot)
+  }
 }
 
 // Only its outcome, its mask and its guess have changed.
 spec fn Core.has_executed(self, earlier: Core, id: Int) -> Bool {
-  Work { instruction, outcome, held, reply, feeder, own_guess, mask, .. } = @work(id)
+  Work { instruction, outcome, held, replacement, feeder, own_guess, mask, .. } = @work(id)
   @is_step_of(earlier, id)
-    and @work(id) == Work { ..earlier.work(id), outcome, held, reply, feeder, own_guess, mask }
+    and @work(id)
+      == Work { ..earlier.work(id), outcome, held, replacement, feeder, own_guess, mask }
     and feeder < id
     and earlier.has_value(feeder)
     and mask == own_guess | earlier.mask_of(feeder)
@@ -61,7 +64,7 @@ spec fn Core.has_executed(self, earlier: Core, id: Int) -> Bool {
 }
 
 // It has a guess for its outcome, and its true value is put by until memory answers.
-spec fn Core.has_guessed(self, earlier: Core, id: Int, reply: u32) -> Bool {
+spec fn Core.has_guessed(self, earlier: Core, id: Int, held: u32) -> Bool {
   Work { outcome, own_guess, .. } = @work(id)
   was = earlier.work(id)
   @is_step_of(earlier, id)
@@ -69,8 +72,8 @@ spec fn Core.has_guessed(self, earlier: Core, id: Int, reply: u32) -> Bool {
     and @work(id) == Work {
       ..was,
       outcome: Outcome { value: outcome.value },
-      held: reply,
-      reply,
+      held,
+      replacement: held,
       own_guess,
       mask: was.mask | own_guess,
     }
@@ -105,15 +108,15 @@ spec fn Core.spared_work(self, earlier: Core, store: Int, id: Int) -> Work {
   Work {
     ..was,
     mask: mask | earlier.mask_of(earlier.work(store).b_producer),
-    reply: earlier.overwritten(id, was.reply, store, earlier.address_of(store)),
+    replacement: earlier.overwritten(id, was.replacement, store, earlier.address_of(store)),
   }
 }
 
 spec fn Core.has_overwritten_replies(self, earlier: Core, loads: Slots, store: Int) -> Bool {
   self == Core { ..earlier, replies: @replies }
     and every id in @window.oldest..@window.oldest + slot_count {
-      was = earlier.replies[place(id)]
-      value = earlier.overwritten(id, was.value, store, earlier.address_of(store))
-      @replies[place(id)] == if has(loads, id) { Reply { ..was, value } } else { was }
+      was = earlier.replies[spec_slot_of(id)]
+      replacement = earlier.overwritten(id, was.replacement, store, earlier.address_of(store))
+      @replies[spec_slot_of(id)] == if has(loads, id) { Reply { ..was, replacement } } else { was }
     }
 }

@@ -63,7 +63,7 @@ fn Machine.undo_clash(edit self, load: Id, store: ProofOnly<Id>) {
   proved require earlier.is_sound(),
     earlier.is_becoming_certain(store),
     earlier.clashes(load, store)
-  claim earlier.allows_early_loads
+  claim earlier.early_loads
   claim @core().is_sound()
     and @window.oldest == old @window.oldest
     and @window.next == old @window.next
@@ -98,7 +98,7 @@ fn Machine.undo_clash(edit self, load: Id, store: ProofOnly<Id>) {
     unfold withdrawn.work(id)
 
     // The window speaks of slots, and not of ids.
-    prove has(undone, id) == has(undone, place(id))
+    prove has(undone, id) == has(undone, spec_slot_of(id))
   }
 
   @cancel(undone)
@@ -113,10 +113,10 @@ fn Machine.awaits_stores(self, branch: Id) -> Bool {
   claim if result { @core().may_be_undone(branch) }
 
   prove every id in @window.oldest..@window.next {
-    @core().work(id).is_unplaced == has(@unplaced, id)
+    @core().work(id).is_uncertain_store == has(@uncertain_stores, id)
   }
 
-  store = @window.oldest_of(@unplaced) else return false
+  store = @window.oldest_of(@uncertain_stores) else return false
   loads = @loads_started_after(store)
   users = @with_users(loads)
   proof @core().users_await_stores(store, loads, users, branch)

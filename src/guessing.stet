@@ -2,14 +2,14 @@
 part of machine
 
 // What memory will answer. Nothing may look at it before it arrives. A guess is scored against
-// `held`, and replaced by `value`, which also has the bytes of any store that spared the load.
-type Reply { held: u32 = 0, value: u32 = 0, arrives_at: Int = 0 }
+// `held`. If it's wrong, its `replacement` also has the bytes of any store that spared the load.
+type Reply { held: u32 = 0, replacement: u32 = 0, arrives_at: Int = 0 }
 
 // Gives a slow load a guess for its outcome, and returns false if it has to wait instead.
 inline fn Machine.try_guess(edit self, id: Id, reply: Reply) -> Bool {
   spec earlier = (old self).core()
-  proved require @window.oldest <= id < @window.next, reply.held == reply.value
-  claim if result { @core().has_guessed(earlier, id, reply.value) } else { @core() == earlier }
+  proved require @window.oldest <= id < @window.next, reply.held == reply.replacement
+  claim if result { @core().has_guessed(earlier, id, reply.held) } else { @core() == earlier }
 
   index = @window.entries[slot_of(id)].index
   if @policy.repair is none or @policy.never_guessed == index { return false }
@@ -33,7 +33,7 @@ inline fn Machine.try_guess(edit self, id: Id, reply: Reply) -> Bool {
 inline fn Machine.advance_guess(edit self, id: Id) {
   spec earlier = (old self).core()
   spec guess = earlier.work(id)
-  spec is_answered = old @now >= (old @replies)[place(id)].arrives_at
+  spec is_answered = old @now >= (old @replies)[spec_slot_of(id)].arrives_at
   spec is_refuted = is_answered and guess.outcome.value != guess.held
   proved require earlier.is_sound(),
     earlier.has_started(id),
@@ -86,7 +86,7 @@ inline fn Machine.advance_guess(edit self, id: Id) {
 inline fn Machine.confirm(edit self, load: Id) {
   spec earlier = (old self).core()
   proved require earlier.is_sound(), earlier.has_started(load)
-  proved require earlier.work(load).outcome.value == earlier.work(load).reply
+  proved require earlier.work(load).outcome.value == earlier.work(load).replacement
   claim @core().is_sound() and @window == old @window
   claim @core().work(load).own_guess == 0
 
@@ -131,7 +131,7 @@ fn Machine.repair(edit self, load: Id) {
 
   proof earlier.look_at(load)
   proof earlier.users_are_self_contained(load, users)
-  @window.set_outcome(load, Outcome { value: @replies[slot_of(load)].value })
+  @window.set_outcome(load, Outcome { value: @replies[slot_of(load)].replacement })
   @timers.set(load, @now, @design.repair_cycles)
   @window.withdraw(load, users)
   spec withdrawn = @core()
@@ -145,7 +145,7 @@ fn Machine.repair(edit self, load: Id) {
       }
   } by {
     unfold withdrawn.work(id)
-    prove (place(id) == place(load)) == (id == load)
+    prove (spec_slot_of(id) == spec_slot_of(load)) == (id == load)
   }
 
   @cancel(users)

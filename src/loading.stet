@@ -3,16 +3,16 @@ part of machine
 
 // Makes stores certain, oldest first, without waiting for the values to be stored. A clash can take
 // away the next store's address, so it's undone before that store is looked at.
-inline fn Machine.place_stores(edit self) {
+inline fn Machine.make_stores_certain(edit self) {
   proved require @core().is_sound()
   claim @core().is_sound()
 
-  while @window.oldest_of(@unplaced) is some(id) {
+  while @window.oldest_of(@uncertain_stores) is some(id) {
     invariant @core().is_sound()
 
     proof @core().look_at(id)
     entry = @window.entries[slot_of(id)]
-    if not (@window.has_value(entry.a_producer) and @is_certain(entry.a_producer)) { return }
+    if not @window.has_value(entry.a_producer) or @rests_on_guess(entry.a_producer) { return }
 
     // Without this step, the proof needs the longer search.
     prove @core().has_value(entry.a_producer) and @core().mask_of(entry.a_producer) == 0 by {
@@ -20,11 +20,11 @@ inline fn Machine.place_stores(edit self) {
     }
 
     @undo_clashes(id)
-    @place_store(id)
+    @make_certain(id)
   }
 }
 
-inline fn Machine.place_store(edit self, id: Id) {
+inline fn Machine.make_certain(edit self, id: Id) {
   spec earlier = (old self).core()
   proved require earlier.is_sound(), earlier.is_becoming_certain(id)
 
@@ -39,14 +39,14 @@ inline fn Machine.place_store(edit self, id: Id) {
 
   outcome = @window.entries[slot_of(id)].outcome
   @window.set_outcome(id, Outcome { ..outcome, address: @access_of(id).address })
-  @unplaced &= ~only(id)
+  @uncertain_stores &= ~only(id)
   proof {
     prove spared.work(id) == earlier.work(id)
     prove spared.a_of(id) == earlier.a_of(id)
-    prove not has(@unplaced, id)
-    prove @core().work(id) == spared.work(id).placed_at(spared.address_of(id))
+    prove not has(@uncertain_stores, id)
+    prove @core().work(id) == spared.work(id).made_certain(spared.address_of(id))
 
-    placed(earlier, spared, @core(), id)
+    became_certain(earlier, spared, @core(), id)
   }
 }
 
@@ -56,9 +56,9 @@ inline fn Machine.held_loads(self) -> Slots {
     if has(@window.loads, id) { has(result, id) or @core().may_load(id) }
   }
 
-  var stores = @unplaced
+  var stores = @uncertain_stores
   while @window.oldest_of(stores) is some(store) {
-    invariant @design.early_loads or stores == @unplaced
+    invariant @design.early_loads or stores == @uncertain_stores
 
     if not (@design.early_loads and @window.has_value(@window.entries[slot_of(store)].a_producer)) {
       return @window.loads & @window.younger_than(store)
@@ -80,7 +80,7 @@ inline fn Machine.access_of(self, id: Id) -> Access {
 
 // A store's address is only kept once it's certain.
 inline fn Machine.stored_by(self, store: Id) -> Access {
-  if includes(@unplaced, store) { return @access_of(store) }
+  if includes(@uncertain_stores, store) { return @access_of(store) }
   entry = @window.entries[slot_of(store)]
   Access.by(entry.instruction.op, entry.outcome.address)
 }
@@ -93,7 +93,7 @@ inline fn Machine.store_feeding(self, load: Id, access: Access) -> Id? {
   }
 
   claim every other in @window.oldest..load {
-    if @core().work(other).is_sure_to_overlap(access.address, access.size()) {
+    if @core().work(other).is_certain_store_to(access.address, access.size()) {
       result is some(store) and other <= store
     }
   }
@@ -105,7 +105,7 @@ inline fn Machine.store_feeding(self, load: Id, access: Access) -> Id? {
     }
 
     invariant every other in @window.oldest..load {
-      if @core().work(other).is_sure_to_overlap(access.address, access.size()) {
+      if @core().work(other).is_certain_store_to(access.address, access.size()) {
         has(stores, other)
       }
     }
@@ -141,18 +141,18 @@ inline fn Machine.execute_load(edit self, id: Id, access: Access) -> Delay? {
   }
 
   // A byte load is never guessed to hold more than 255.
-  claim if @guesses.own[place(id)] != 0 and not access.is_word {
+  claim if @guesses.own[spec_slot_of(id)] != 0 and not access.is_word {
     @core().work(id).outcome.value <= 255
   }
 
   // Its guess isn't due to be checked before its line has come from memory.
-  claim if @guesses.own[place(id)] != 0 {
-    @cache.has_line_by(access.address, @replies[place(id)].arrives_at)
+  claim if @guesses.own[spec_slot_of(id)] != 0 {
+    @cache.has_line_by(access.address, @replies[spec_slot_of(id)].arrives_at)
   }
 
   spec earlier = @core()
-  @early_loads &= ~only(id)
-  if @unplaced & @window.older_than(id) != 0 { @early_loads |= only(id) }
+  @started_early &= ~only(id)
+  if @uncertain_stores & @window.older_than(id) != 0 { @started_early |= only(id) }
   if access.fault(@state.memory.size) is some(fault) {
     @record(id, Outcome { fault }, no_feeder)
     return 1
@@ -174,7 +174,8 @@ inline fn Machine.execute_load(edit self, id: Id, access: Access) -> Delay? {
   if cycles == hit_cycles { return cycles }
 
   @slow_loads |= only(id)
-  if not @try_guess(id, Reply { held: value, value, arrives_at: @now + cycles }) { return cycles }
+  reply = Reply { held: value, replacement: value, arrives_at: @now + cycles }
+  if not @try_guess(id, reply) { return cycles }
   proof guessed(earlier, recorded, @core(), id)
   hit_cycles
 }

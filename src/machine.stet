@@ -22,7 +22,8 @@ import ./program { Program }
 import ./state { Outcome, State }
 import ./timers { Timers }
 import ./window {
-  Entry, Id, Slots, Window, each_slot, has, includes, only, place, pop_slot, slot_count, slot_of,
+  Entry, Id, Slots, Window, each_slot, has, includes, only, pop_slot, slot_count, slot_of,
+  spec_slot_of,
 }
 
 // What's thrown away after a wrong guess: the work that used it, or all later work.
@@ -66,11 +67,10 @@ type Machine {
   fetched_as_taken: Slots = 0,
   // The branches that have finished, and disagree with the way that fetch went.
   mispredicted: Slots = 0,
-  // The stores that aren't certain yet.
-  unplaced: Slots = 0,
+  uncertain_stores: Slots = 0,
   slow_loads: Slots = 0,
-  // The loads that had an unplaced store before them when they last tried to start.
-  early_loads: Slots = 0,
+  // The loads that had an uncertain store before them when they last tried to start.
+  started_early: Slots = 0,
   guesses: Guesses = Guesses.new(),
   replies: [Reply; slot_count] = [Reply {}; slot_count],
   // For a load that took its value from a store in the window, that store.
@@ -145,11 +145,11 @@ inline fn Machine.run_cycle(edit self) {
   while @window.oldest_of(@timers.due(@now)) is some(id) {
     invariant @core().is_sound()
 
-    prove has(@timers.due(@now), place(id))
+    prove has(@timers.due(@now), spec_slot_of(id))
     @finish(id)
   }
 
-  @place_stores()
+  @make_stores_certain()
   @resolve_branches()
   @commit()
   if not @has_ended() {
@@ -204,7 +204,7 @@ inline fn Machine.fetch_one(edit self) -> Op {
       @fetched_as_taken |= only(id)
       @fetch_index = fetched.k
     }
-    :store => @unplaced |= only(id)
+    :store => @uncertain_stores |= only(id)
     :halt | :output | :arithmetic | :load => {}
   }
 
@@ -241,7 +241,7 @@ inline fn Machine.try_start(edit self, id: Id) -> Bool {
   proved require if has(@window.loads, id) { @core().may_load(id) }
   claim @core().is_sound()
   claim @window.oldest == old @window.oldest and @window.next == old @window.next
-  claim @window.loads == old @window.loads and @unplaced == old @unplaced
+  claim @window.loads == old @window.loads and @uncertain_stores == old @uncertain_stores
   claim @window.ready == if result { old @window.ready & ~only(id) } else { old @window.ready }
 
   spec earlier = @core()
@@ -274,13 +274,13 @@ inline fn Machine.inherit_guesses(edit self, id: Id, producer: Id) {
   spec inherited = if producer < old @window.oldest {
     Mask(0)
   } else {
-    (old @guesses).masks[place(producer)]
+    (old @guesses).masks[spec_slot_of(producer)]
   }
 
   claim @guesses.own == old @guesses.own
   claim every slot in 0..slot_count {
     @guesses.masks[slot]
-      == if slot == place(id) {
+      == if slot == spec_slot_of(id) {
         (old @guesses).masks[slot] | inherited
       } else {
         (old @guesses).masks[slot]
@@ -290,8 +290,8 @@ inline fn Machine.inherit_guesses(edit self, id: Id, producer: Id) {
   if producer >= @window.oldest { @guesses.inherit(slot_of(id), slot_of(producer)) }
 }
 
-inline fn Machine.is_certain(self, id: Id) -> Bool {
-  id < @window.oldest or @guesses.masks[slot_of(id)] == 0
+inline fn Machine.rests_on_guess(self, id: Id) -> Bool {
+  id >= @window.oldest and @guesses.masks[slot_of(id)] != 0
 }
 
 inline fn Machine.operand(self, producer: Id, register: Register) -> u32 {
@@ -406,7 +406,7 @@ inline fn Machine.resolve_branches(edit self) {
     proof @core().look_at(id)
 
     candidates &= ~only(id)
-    if not @is_certain(id) or @awaits_stores(id) { continue }
+    if @rests_on_guess(id) or @awaits_stores(id) { continue }
     @turn_around(id)
     return
   }
@@ -473,9 +473,9 @@ fn Machine.cancel(edit self, slots: Slots) {
       }
   } by {
     unfold @core().work(id)
-    prove has(slots, id) == has(slots, place(id))
-    prove has(@timers.running, id) == has(@timers.running, place(id))
-    prove has(earlier.running, id) == has(earlier.running, place(id))
+    prove has(slots, id) == has(slots, spec_slot_of(id))
+    prove has(@timers.running, id) == has(@timers.running, spec_slot_of(id))
+    prove has(earlier.running, id) == has(earlier.running, spec_slot_of(id))
   }
 }
 
@@ -493,7 +493,7 @@ fn Machine.refetch_after(edit self, id: Id, index: Int) {
   discarded = @window.younger_than(id)
   proof earlier.younger_are_self_contained(id, discarded)
   @cancel(discarded)
-  @unplaced &= ~discarded
+  @uncertain_stores &= ~discarded
   @window.discard_after(id)
   @fetch_index = index
   @fetch_resumes_at = @now + @design.refetch_cycles
@@ -505,7 +505,8 @@ fn Machine.refetch_after(edit self, id: Id, index: Int) {
     }
   } by {
     earlier.look_at(each)
-    prove has(@unplaced, each) == (has(earlier.unplaced, each) and not has(discarded, each))
+    prove has(@uncertain_stores, each)
+      == (has(earlier.uncertain_stores, each) and not has(discarded, each))
   }
 
   proof younger_discarded(
@@ -526,8 +527,11 @@ inline fn Machine.commit(edit self) {
     invariant @window.oldest == old @window.oldest + done and @window.next == old @window.next
 
     id = @window.oldest
-    if includes(@window.waiting | @timers.running | @unplaced, id) or @has_ended() { return }
-    if not @is_certain(id) { return }
+    if includes(@window.waiting | @timers.running | @uncertain_stores, id) or @has_ended() {
+      return
+    }
+
+    if @rests_on_guess(id) { return }
     @commit_oldest()
   }
 }
@@ -543,7 +547,7 @@ inline fn Machine.commit_oldest(edit self) {
 
   // Nothing after a store becomes permanent, or has its fault delivered, until the store is
   // certain.
-  proved require not oldest.is_unplaced
+  proved require not oldest.is_uncertain_store
   claim before State.commit(_, _, instruction, outcome) {
     instruction == oldest.instruction and outcome == oldest.outcome
   }
@@ -582,7 +586,7 @@ inline fn Machine.learn_from(edit self, id: Id) {
       @histories[index].learn(outcome.value)
       @tallies[index].runs += 1
       @tallies[index].slow += Int(includes(@slow_loads, id))
-      @tallies[index].early += Int(includes(@early_loads, id))
+      @tallies[index].early += Int(includes(@started_early, id))
     }
     :store => @cache.store(outcome.address)
     :branch => {

@@ -125,7 +125,7 @@ fn Model.tainted_by(self, is_chosen: fn(Work) -> Bool) -> List<Int> {
 }
 
 fn Work.is_guess(self) -> Bool { @attempt is some(its) and its.check is not none }
-fn Model.is_unsure(self, at: Int) -> Bool { @tainted_by(work => work.is_guess()).has(at) }
+fn Model.rests_on_guess(self, at: Int) -> Bool { @tainted_by(work => work.is_guess()).has(at) }
 
 fn Model.finished(self, at: Int) -> Attempt? {
   if @window[at].attempt is some(its) and its.ready_at <= @now { its } else { none }
@@ -179,7 +179,7 @@ fn Model.check_stores(edit self) {
   while @window.find_where(work => work.is_uncertain_store()) is some(at) {
     store = @window[at].code
     base = @operand(at, store.a) else return
-    if @writer(at, store.a) is some(writer) and @is_unsure(writer) { return }
+    if @writer(at, store.a) is some(writer) and @rests_on_guess(writer) { return }
     @window[at].is_certain = true
     start = (base + store.k) % word_values
     for later in at + 1..@window.size {
@@ -238,7 +238,7 @@ fn Model.check_branches(edit self) {
     Work { code, index, is_followed, .. } = @window[at]
     if code.op.form != :branch { continue }
     is_taken = (@finished(at) else continue).value == 1
-    if is_taken == is_followed or @is_unsure(at) or @awaits_stores(at) { continue }
+    if is_taken == is_followed or @rests_on_guess(at) or @awaits_stores(at) { continue }
     @window[at].is_followed = is_taken
     @discard_after(at, if is_taken { code.k } else { index + 1 })
     return
@@ -249,7 +249,7 @@ fn Model.check_branches(edit self) {
 fn Model.commit(edit self, limit: Int) -> Bool {
   for _ in 0..min(@design.width, @window.size) {
     attempt = @finished(0) else break
-    if @is_unsure(0) { break }
+    if @rests_on_guess(0) { break }
     Work { code, index, .. } = @window[0]
     if attempt.faults or code.op == :halt { return true }
     if code.op.form == :load {
@@ -336,7 +336,7 @@ fn Model.try_loading(edit self, at: Int, address: Int, take begun: Attempt) -> A
     store = @window[older].code
     if store.op.form != :store { continue }
     start = (try @operand(older, store.a) + store.k) % word_values
-    is_guessed = @writer(older, store.a) is some(writer) and @is_unsure(writer)
+    is_guessed = @writer(older, store.a) is some(writer) and @rests_on_guess(writer)
     if is_guessed and not @design.early_loads { return none }
     if not @window[older].is_certain { attempt.is_early = true }
     if start < address + size and address < start + size_of(store) { feeder = (older, start) }

@@ -7,14 +7,14 @@ import ./meaning
 spec data Core {
   program: Program,
   limit: Int,
-  allows_early_loads: Bool,
-  compares_values: Bool,
+  early_loads: Bool,
+  compare_values: Bool,
   state: State,
   window: Window,
   guesses: Guesses,
   running: Slots,
   mispredicted: Slots,
-  unplaced: Slots,
+  uncertain_stores: Slots,
   fetched_as_taken: Slots,
   fetch_index: Int,
   feeders: [Id; slot_count],
@@ -25,14 +25,14 @@ spec fn Machine.core(self) -> Core {
   Core {
     program: @program,
     limit: @limit,
-    allows_early_loads: @design.early_loads,
-    compares_values: @design.compare_values,
+    early_loads: @design.early_loads,
+    compare_values: @design.compare_values,
     state: @state,
     window: @window,
     guesses: @guesses,
     running: @timers.running,
     mispredicted: @mispredicted,
-    unplaced: @unplaced,
+    uncertain_stores: @uncertain_stores,
     fetched_as_taken: @fetched_as_taken,
     fetch_index: @fetch_index,
     feeders: @feeders,
@@ -48,13 +48,13 @@ spec data Work {
   b_producer: Int,
   feeder: Int,
   outcome: Outcome,
-  held: u32,   // For a guessed load, what memory will answer.
-  reply: u32,  // The same, with the bytes of the stores that spared it.
+  held: u32,         // For a guessed load, what memory will answer.
+  replacement: u32,  // The same, with the bytes of the stores that spared it.
   is_waiting: Bool,
   is_running: Bool,
   is_usable: Bool,
   is_mispredicted: Bool,
-  is_unplaced: Bool,
+  is_uncertain_store: Bool,
   is_fetched_as_taken: Bool,
   own_guess: Mask,
   mask: Mask,
@@ -68,18 +68,18 @@ spec fn Core.work(self, id: Int) -> Work {
     instruction: entry.instruction,
     a_producer: entry.a_producer,
     b_producer: entry.b_producer,
-    feeder: @feeders[place(id)],
+    feeder: @feeders[spec_slot_of(id)],
     outcome: entry.outcome,
-    held: @replies[place(id)].held,
-    reply: @replies[place(id)].value,
+    held: @replies[spec_slot_of(id)].held,
+    replacement: @replies[spec_slot_of(id)].replacement,
     is_waiting: has(@window.waiting, id),
     is_running: has(@running, id),
     is_usable: has(@window.usable, id),
     is_mispredicted: has(@mispredicted, id),
-    is_unplaced: has(@unplaced, id),
+    is_uncertain_store: has(@uncertain_stores, id),
     is_fetched_as_taken: has(@fetched_as_taken, id),
-    own_guess: @guesses.own[place(id)],
-    mask: @guesses.masks[place(id)],
+    own_guess: @guesses.own[spec_slot_of(id)],
+    mask: @guesses.masks[spec_slot_of(id)],
   }
 }
 
@@ -98,7 +98,7 @@ spec fn Work.without_result(self) -> Work {
 spec fn Work.restarted(self) -> Work { Work { ..@without_result(), is_waiting: true } }
 
 spec fn Work.is_vacant(self) -> Bool {
-  self == @without_result() and not @is_waiting and not @is_unplaced
+  self == @without_result() and not @is_waiting and not @is_uncertain_store
 }
 
 spec fn Core.has_started(self, id: Int) -> Bool {
@@ -122,7 +122,7 @@ spec fn Core.is_sound(self) -> Bool {
 spec fn Core.is_sound_at(self, id: Int) -> Bool {
   @has_exact_mask(id)
     and @has_current_outcome(id)
-    and @is_placed_for_good(id)
+    and @is_certain_for_good(id)
     and @keeps_order(id)
     and @is_on_path(id)
 }
@@ -161,7 +161,7 @@ spec fn Core.has_resolved_branches(self) -> Bool {
 }
 
 spec fn Core.may_be_undone(self, id: Int) -> Bool {
-  @work(id).mask != 0 or (@allows_early_loads and not @follows_placed_stores(id))
+  @work(id).mask != 0 or (@early_loads and not @follows_certain_stores(id))
 }
 
 // A result's mask is its own guess, and the guesses of its operands, of the store that fed it and
@@ -203,7 +203,7 @@ spec fn Core.has_spared(self, store: Int, load: Int) -> Bool {
   @has_started_load(load)
     and outcome.fault is none
     and feeder < store
-    and @work(store).is_sure_to_overlap(@address_of(load), meaning.size_of(instruction.op))
+    and @work(store).is_certain_store_to(@address_of(load), meaning.size_of(instruction.op))
 }
 
 spec fn Core.value_from(self, producer: Int, register: Register) -> u32 {
@@ -222,7 +222,7 @@ spec fn Core.b_of(self, id: Int) -> u32 {
 spec fn Core.has_current_outcome(self, id: Int) -> Bool {
   work = @work(id)
   form = work.instruction.op.form
-  if work.is_unplaced and form != :store { return false }
+  if work.is_uncertain_store and form != :store { return false }
   if work.is_waiting { return true }
   if form == :load { return @has_current_load(id) }
   work.own_guess == 0
@@ -233,10 +233,10 @@ spec fn Core.has_current_outcome(self, id: Int) -> Bool {
 spec fn Core.address_of(self, id: Int) -> u32 { meaning.word(@a_of(id) + @work(id).instruction.k) }
 
 // Once a store is certain, no repair can change its address.
-spec fn Core.is_placed_for_good(self, id: Int) -> Bool {
+spec fn Core.is_certain_for_good(self, id: Int) -> Bool {
   work = @work(id)
   work.instruction.op.form != :store
-    or work.is_unplaced
+    or work.is_uncertain_store
     or (@has_value(work.a_producer)
       and @mask_of(work.a_producer) == 0
       and work.outcome.address == @address_of(id))
@@ -245,10 +245,9 @@ spec fn Core.is_placed_for_good(self, id: Int) -> Bool {
 // Stores become certain in order, and a load only gets ahead of that if early loads are allowed.
 spec fn Core.keeps_order(self, id: Int) -> Bool {
   work = @work(id)
-  is_placed_store = work.instruction.op.form == :store and not work.is_unplaced
-  is_plain_load =
-    work.instruction.op.form == :load and not work.is_waiting and not @allows_early_loads
-  if is_placed_store or is_plain_load { @follows_placed_stores(id) } else { true }
+  is_certain_store = work.instruction.op.form == :store and not work.is_uncertain_store
+  is_plain_load = work.instruction.op.form == :load and not work.is_waiting and not @early_loads
+  if is_certain_store or is_plain_load { @follows_certain_stores(id) } else { true }
 }
 
 // A load has, or is about to get from memory, the bytes that the stores before it leave there,
@@ -256,7 +255,7 @@ spec fn Core.keeps_order(self, id: Int) -> Bool {
 spec fn Core.has_current_load(self, id: Int) -> Bool {
   opaque
   @is_load_of(id, @work(id), @value_left(id, id)) and every store in @window.oldest..id {
-    if @has_spared(store, id) { @compares_values and @has_value(@work(store).b_producer) }
+    if @has_spared(store, id) { @compare_values and @has_value(@work(store).b_producer) }
   }
 }
 
@@ -265,7 +264,7 @@ spec fn Core.is_fresh_load(self, id: Int, work: Work) -> Bool {
   (op, at) = (work.instruction.op, @address_of(id))
   @is_load_of(id, work, @value_fed(work.feeder, op, at))
     and (work.outcome.fault is not none or every other in @window.oldest..id {
-      other <= work.feeder or not @work(other).is_sure_to_overlap(at, meaning.size_of(op))
+      other <= work.feeder or not @work(other).is_certain_store_to(at, meaning.size_of(op))
     })
 }
 
@@ -307,7 +306,7 @@ spec fn Core.overwritten(self, load: Int, value: u32, store: Int, address: u32) 
 }
 
 spec fn Work.true_value(self) -> u32 {
-  if @own_guess == 0 { @outcome.value } else { @reply }
+  if @own_guess == 0 { @outcome.value } else { @replacement }
 }
 
 spec fn Core.value_fed(self, feeder: Int, op: Op, at: Int) -> u32 {
@@ -322,31 +321,31 @@ spec fn Work.covers(self, at: Int, size: Int) -> Bool {
 }
 
 // Whether it's a certain store that writes any of these bytes.
-spec fn Work.is_sure_to_overlap(self, at: Int, size: Int) -> Bool {
+spec fn Work.is_certain_store_to(self, at: Int, size: Int) -> Bool {
   @instruction.op.form == :store
-    and not @is_unplaced
+    and not @is_uncertain_store
     and @outcome.address < at + size
     and at < @outcome.address + meaning.size_of(@instruction.op)
 }
 
-spec fn Core.follows_placed_stores(self, id: Int) -> Bool {
-  every other in @window.oldest..id { not @work(other).is_unplaced }
+spec fn Core.follows_certain_stores(self, id: Int) -> Bool {
+  every other in @window.oldest..id { not @work(other).is_uncertain_store }
 }
 
-spec fn Core.may_load(self, id: Int) -> Bool { @allows_early_loads or @follows_placed_stores(id) }
+spec fn Core.may_load(self, id: Int) -> Bool { @early_loads or @follows_certain_stores(id) }
 
-// Whether it's the oldest store that isn't placed, and has an address that rests on no guess.
+// Whether it's the oldest store that isn't certain, and has an address that rests on no guess.
 spec fn Core.is_becoming_certain(self, store: Int) -> Bool {
   work = @work(store)
   @window.oldest <= store < @window.next
-    and work.is_unplaced
-    and @follows_placed_stores(store)
+    and work.is_uncertain_store
+    and @follows_certain_stores(store)
     and @has_value(work.a_producer)
     and @mask_of(work.a_producer) == 0
 }
 
 spec fn Core.clashes(self, load: Int, store: Int) -> Bool {
-  @has_missed(load, store) and not (@compares_values and @has_stored_bytes(load, store))
+  @has_missed(load, store) and not (@compare_values and @has_stored_bytes(load, store))
 }
 
 // Whether the load's result and the store's register can both be used, and each byte that they
@@ -384,7 +383,7 @@ spec fn Core.has_started_load(self, id: Int) -> Bool {
 // Whether it rests on a load that has a store before it that isn't certain yet.
 spec fn Core.awaits_stores(self, id: Int) -> Bool {
   any load in @window.oldest..id {
-    @has_started_load(load) and @rests_on(id, load) and not @follows_placed_stores(load)
+    @has_started_load(load) and @rests_on(id, load) and not @follows_certain_stores(load)
   }
 }
 
@@ -436,5 +435,5 @@ spec fn Core.repaired(self, id: Int, load: Int) -> Work {
   work = @work(id)
   if @has_used(id, load) { return work.restarted() }
   if id != load { return work }
-  Work { ..work, outcome: Outcome { value: work.reply }, is_usable: false, is_running: true }
+  Work { ..work, outcome: Outcome { value: work.replacement }, is_usable: false, is_running: true }
 }

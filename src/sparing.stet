@@ -116,6 +116,7 @@ fn Machine.overwrite_replies(edit self, loads: Slots, store: Id) {
 
     proof replies_are_no_operands(earlier, @core(), load, store)
     remaining &= ~only(load)
-    @replies[slot_of(load)].value = @overwritten(load, @replies[slot_of(load)].value, store)
+    @replies[slot_of(load)].replacement =
+      @overwritten(load, @replies[slot_of(load)].replacement, store)
   }
 }

@@ -1,6 +1,6 @@
 // The cycle in which each running instruction next needs attention, kept in a timing wheel.
 import ./design { Delay, max_delay }
-import ./window { Id, Slots, each_slot, has, only, place, pop_slot, slot_count, slot_of }
+import ./window { Id, Slots, each_slot, has, only, pop_slot, slot_count, slot_of, spec_slot_of }
 
 // This has to be above the longest Delay.
 const wheel_size = 1024
@@ -24,7 +24,7 @@ pub fn Timers.new() -> Timers { Timers {} }
 pub inline fn Timers.set(edit self, id: Id, now: Int, delay: Delay) {
   proved require not has(@running, id)
   claim every slot in 0..slot_count {
-    has(@running, slot) == (has(old @running, slot) or slot == place(id))
+    has(@running, slot) == (has(old @running, slot) or slot == spec_slot_of(id))
   }
 
   @wheel[(now + delay) & (wheel_size - 1)] |= only(id)
@@ -41,7 +41,7 @@ pub inline fn Timers.due(self, now: Int) -> Slots {
 }
 
 pub spec fn Timers.is_due(self, id: Int, now: Int) -> Bool {
-  @due_at[place(id)] & (wheel_size - 1) == now & (wheel_size - 1)
+  @due_at[spec_slot_of(id)] & (wheel_size - 1) == now & (wheel_size - 1)
 }
 
 pub inline fn Timers.expire(edit self, id: Id, now: Int) {

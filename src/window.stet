@@ -22,9 +22,9 @@ pub inline fn slot_of(id: Id) -> Slot { id & (slot_count - 1) }
 pub inline fn only(id: Id) -> Slots { u64(1) << slot_of(id) }
 
 // This is `slot_of` for proofs, whose ids have no limit.
-pub spec fn place(id: Int) -> Int { id & 63 }
+pub spec fn spec_slot_of(id: Int) -> Int { id & 63 }
 
-pub spec fn has(slots: Slots, id: Int) -> Bool { has_slot(slots, place(id)) }
+pub spec fn has(slots: Slots, id: Int) -> Bool { has_slot(slots, spec_slot_of(id)) }
 
 spec fn has_slot(slots: Slots, slot: Int) -> Bool {
   opaque
@@ -112,7 +112,7 @@ pub type Window {
       or has(@stores, id))
   }
 
-pub spec fn Window.entry(self, id: Int) -> Entry { @entries[place(id)] }
+pub spec fn Window.entry(self, id: Int) -> Entry { @entries[spec_slot_of(id)] }
 
 // Whether `writer` is the last instruction before `reader` to write the register. If there's none
 // in the window, any committed one will do.
@@ -128,9 +128,10 @@ spec fn last_writer_in(
   reader: Int,
 ) -> Bool {
   writer < reader
-    and (writer < oldest or (register != 0 and entries[place(writer)].instruction.d == register))
+    and (writer < oldest
+      or (register != 0 and entries[spec_slot_of(writer)].instruction.d == register))
     and every id in oldest..reader {
-      id <= writer or register == 0 or entries[place(id)].instruction.d != register
+      id <= writer or register == 0 or entries[spec_slot_of(id)].instruction.d != register
     }
 }
 
@@ -182,7 +183,7 @@ pub inline fn Window.younger_than(self, id: Id) -> Slots {
 
 inline fn span(first: Id, count: Int) -> Slots {
   claim every id in first - slot_count..first + slot_count {
-    has(result, id) == (place(id - first) < count)
+    has(result, id) == (spec_slot_of(id - first) < count)
   }
 
   ((u64(1) << count) - 1).rotate_left(slot_of(first))
@@ -233,7 +234,7 @@ pub inline fn Window.start(edit self, id: Id) {
 pub inline fn Window.publish(edit self, id: Id) {
   proved require @oldest <= id < @next and not has(@waiting, id)
   claim every slot in 0..slot_count {
-    has(@usable, slot) == (has(old @usable, slot) or slot == place(id))
+    has(@usable, slot) == (has(old @usable, slot) or slot == spec_slot_of(id))
   }
 
   @usable |= only(id)
@@ -245,7 +246,8 @@ pub fn Window.withdraw(edit self, id: Id, users: Slots) {
   proved require @oldest <= id < @next
   proved require every user in @next..@oldest + slot_count { not has(users, user) }
   claim every slot in 0..slot_count {
-    has(@usable, slot) == (has(old @usable, slot) and slot != place(id) and not has(users, slot))
+    has(@usable, slot)
+        == (has(old @usable, slot) and slot != spec_slot_of(id) and not has(users, slot))
       and has(@waiting, slot) == (has(old @waiting, slot) or has(users, slot))
   }
 

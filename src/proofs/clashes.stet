@@ -16,7 +16,7 @@ proof fn Core.users_are_found(
   source: Int,
   id: Int,
 ) {
-  require @is_sound(), @window.oldest <= store < source, @work(store).is_unplaced
+  require @is_sound(), @window.oldest <= store < source, @work(store).is_uncertain_store
   require @has_spread(sources, found), has(found, source)
   decreases max(id - source, 0)
   claim if @rests_on(id, source) { source < id and @has_started(id) and has(found, id) }
@@ -76,7 +76,7 @@ proof fn Core.found_are_users(self, sources: Slots, found: Slots, id: Int) {
 }
 
 proof fn Core.users_of_one(self, store: Int, load: Id, found: Slots) {
-  require @is_sound(), @window.oldest <= store < load, @work(store).is_unplaced
+  require @is_sound(), @window.oldest <= store < load, @work(store).is_uncertain_store
   require @has_started(load), @has_spread(only(load), found)
   claim every id in @window.oldest..@window.oldest + slot_count {
     has(found, id) == (id == load or @rests_on(id, load))
@@ -86,12 +86,12 @@ proof fn Core.users_of_one(self, store: Int, load: Id, found: Slots) {
   }
 }
 
-// What's found from the loads after the oldest unplaced store is just what awaits stores.
+// What's found from the loads after the oldest uncertain store is just what awaits stores.
 proof fn Core.users_await_stores(self, store: Int, loads: Slots, found: Slots, id: Int) {
   require @is_sound(), @has_spread(loads, found), @window.oldest <= id < @window.next
   require @work(id).instruction.op.form != :load
-  require @window.oldest <= store, store >= @window.next or @work(store).is_unplaced
-  require @follows_placed_stores(min(store, @window.next))
+  require @window.oldest <= store, store >= @window.next or @work(store).is_uncertain_store
+  require @follows_certain_stores(min(store, @window.next))
   require every load in @window.oldest..@window.oldest + slot_count {
     has(loads, load) == (store < load and @has_started_load(load))
   }
@@ -104,10 +104,10 @@ proof fn Core.users_await_stores(self, store: Int, loads: Slots, found: Slots, i
 
     // This is the early load that it waits for.
     load = @origin(loads, found, id)
-    prove @has_started_load(load) and @rests_on(id, load) and not @follows_placed_stores(load)
+    prove @has_started_load(load) and @rests_on(id, load) and not @follows_certain_stores(load)
   } else {
     prove every load in @window.oldest..id {
-      not (@has_started_load(load) and @rests_on(id, load) and not @follows_placed_stores(load))
+      not (@has_started_load(load) and @rests_on(id, load) and not @follows_certain_stores(load))
     } by {
       if store < load and has(found, load) { @users_are_found(store, loads, found, load, id) }
     }
@@ -117,7 +117,7 @@ proof fn Core.users_await_stores(self, store: Int, loads: Slots, found: Slots, i
 // Whatever has a found load's guess in its mask is found too.
 proof fn Core.spread_is_self_contained(self, store: Int, sources: Slots, found: Slots) {
   require @is_sound(), @has_spread(sources, found)
-  require @window.oldest <= store, @work(store).is_unplaced
+  require @window.oldest <= store, @work(store).is_uncertain_store
   require every id in @window.oldest..@window.oldest + slot_count {
     if has(found, id) { store < id }
   }
@@ -138,7 +138,7 @@ proof fn Core.spread_is_self_contained(self, store: Int, sources: Slots, found: 
   }
 }
 
-// Some work after an unplaced store waits again, along with all that read from it.
+// Some work after an uncertain store waits again, along with all that read from it.
 proof fn clash_undone(earlier: Core, later: Core, store: Int, undone: Slots) {
   spec oldest = earlier.window.oldest
 

@@ -137,7 +137,7 @@ spec fn Core.is_untouched(self, id: Int, load: Int) -> Bool {
   id < @window.oldest or (id != load and not @has_used(id, load))
 }
 
-spec fn Core.id_in(self, slot: Int) -> Int { @window.oldest + place(slot - @window.oldest) }
+spec fn Core.id_in(self, slot: Int) -> Int { @window.oldest + spec_slot_of(slot - @window.oldest) }
 
 proof fn Core.guess_is_followed(self, load: window.Slot, user: window.Slot) {
   spec masks = @guesses.masks
@@ -176,11 +176,11 @@ proof fn Core.younger_are_self_contained(self, last: Int, slots: Slots) {
 }
 
 proof fn Core.users_are_self_contained(self, guess: Int, users: Slots) {
-  spec bit = @guesses.own[place(guess)]
+  spec bit = @guesses.own[spec_slot_of(guess)]
 
   require @is_sound(), @has_started(guess)
   require every slot in 0..slot_count {
-    has(users, slot) == (slot != place(guess) and @guesses.masks[slot] & bit != 0)
+    has(users, slot) == (slot != spec_slot_of(guess) and @guesses.masks[slot] & bit != 0)
   }
 
   claim @guesses.is_self_contained(users)
@@ -194,7 +194,7 @@ proof fn Core.users_are_self_contained(self, guess: Int, users: Slots) {
     }
   } by {
     @guess_is_followed(load, user)
-    @guess_is_followed(place(guess), load)
+    @guess_is_followed(spec_slot_of(guess), load)
     union_flows(@guesses.masks[user], @guesses.masks[load], 0, 0, 0, bit, 0)
   }
 
@@ -203,8 +203,8 @@ proof fn Core.users_are_self_contained(self, guess: Int, users: Slots) {
   } by {
     unfold @work(id)
     unfold @work(guess)
-    prove has(users, id) == has(users, place(id))
-    if has(users, id) { @guess_is_followed(place(guess), place(id)) }
+    prove has(users, id) == has(users, spec_slot_of(id))
+    if has(users, id) { @guess_is_followed(spec_slot_of(guess), spec_slot_of(id)) }
   }
 }
 

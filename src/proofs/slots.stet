@@ -23,7 +23,7 @@ proof fn complement(slots: Slots, at: Int) {
 
 proof fn singleton(member: Id, at: Int) {
   about has_slot(only(member), at)
-  claim has_slot(only(member), at) == (place(member) == at)
+  claim has_slot(only(member), at) == (spec_slot_of(member) == at)
 }
 
 proof fn empty(slots: Slots, at: Int) {

@@ -18,11 +18,11 @@ proof fn others_are_alike(earlier: Core, later: Core, id: Int) {
   } by {
     earlier.is_by_slot(other)
     later.is_by_slot(other)
-    prove place(other) != place(id)
+    prove spec_slot_of(other) != spec_slot_of(id)
   }
 }
 
-proof fn Core.is_by_slot(self, id: Int) { claim @work(id) == @work(place(id)) }
+proof fn Core.is_by_slot(self, id: Int) { claim @work(id) == @work(spec_slot_of(id)) }
 
 // One instruction changes, and takes back nothing that others may have used.
 proof fn one_changed(earlier: Core, later: Core, id: Int) {
@@ -60,12 +60,14 @@ proof fn one_changed(earlier: Core, later: Core, id: Int) {
   }
 }
 
-// It's the same instruction, and if it's a placed store, it was before, at the same address.
+// It's the same instruction, and if it's a certain store, it was before, at the same address.
 spec fn Work.has_footprint_of(self, was: Work) -> Bool {
   @instruction == was.instruction
     and @b_producer == was.b_producer
-    and @is_unplaced == was.is_unplaced
-    and (@is_unplaced or @instruction.op.form != :store or @outcome.address == was.outcome.address)
+    and @is_uncertain_store == was.is_uncertain_store
+    and (@is_uncertain_store
+      or @instruction.op.form != :store
+      or @outcome.address == was.outcome.address)
 }
 
 // A load stays right while its address, its feeder and the stores that it passed stay as they are.
@@ -83,7 +85,7 @@ proof fn load_is_undisturbed(earlier: Core, later: Core, id: Int, cleared: Mask)
     later.a_of(id) == earlier.a_of(id)
   require now.true_value() == was.true_value(), now.own_guess == 0 or was.own_guess != 0
   require now.outcome == was.outcome
-    or (was.own_guess != 0 and now.outcome == Outcome { value: was.reply })
+    or (was.own_guess != 0 and now.outcome == Outcome { value: was.replacement })
   require was.feeder < id,
     was.feeder < oldest or later.work(was.feeder).outcome == earlier.work(was.feeder).outcome
   require every other in oldest..id { later.work(other).has_footprint_of(earlier.work(other)) }
@@ -109,7 +111,7 @@ proof fn fetched_one(earlier: Core, later: Core) {
 
   require earlier.is_sound(), later.window.next == id + 1, later.differs_only_at(earlier, id)
   require now.is_waiting, now == now.without_result(), now.a_producer < id, now.b_producer < id
-  require now.is_unplaced == (now.instruction.op.form == :store)
+  require now.is_uncertain_store == (now.instruction.op.form == :store)
   require now.index == earlier.fetch_index, later.fetch_index == now.successor()
   require now.instruction == meaning.instruction_at(earlier.program, now.index)
 
@@ -212,14 +214,14 @@ proof fn turned(earlier: Core, later: Core, id: Int) {
   one_changed(earlier, later, id)
 }
 
-proof fn placed(earlier: Core, spared: Core, later: Core, id: Int) {
+proof fn became_certain(earlier: Core, spared: Core, later: Core, id: Int) {
   spec was = earlier.work(id)
   spec oldest = earlier.window.oldest
 
   require earlier.is_sound(), earlier.is_becoming_certain(id)
   require every load in id + 1..earlier.window.next { not earlier.clashes(load, id) }
   require spared.has_spared_loads(earlier, id), later.is_step_of(spared, id)
-  require later.work(id) == was.placed_at(earlier.address_of(id))
+  require later.work(id) == was.made_certain(earlier.address_of(id))
 
   claim later.is_sound()
 
@@ -240,7 +242,7 @@ proof fn placed(earlier: Core, spared: Core, later: Core, id: Int) {
         or later.work(other) == Work {
           ..earlier.work(other),
           mask: later.work(other).mask,
-          reply: later.work(other).reply,
+          replacement: later.work(other).replacement,
         }
     }
   }
@@ -249,10 +251,10 @@ proof fn placed(earlier: Core, spared: Core, later: Core, id: Int) {
     earlier.look_at(other)
     work = earlier.work(other)
     prove later.a_of(other) == earlier.a_of(other) and later.b_of(other) == earlier.b_of(other)
-    if earlier.has_started_load(other) { load_survives_placing(earlier, later, id, other) }
-    mask_survives_placing(earlier, spared, later, id, other)
+    if earlier.has_started_load(other) { load_survives_certain_store(earlier, later, id, other) }
+    mask_survives_certain_store(earlier, spared, later, id, other)
     prove later.has_current_outcome(other)
-    prove later.is_placed_for_good(other)
+    prove later.is_certain_for_good(other)
     prove later.keeps_order(other)
     prove later.is_on_path(other)
   }
@@ -266,7 +268,7 @@ proof fn guess_ended(earlier: Core, later: Core, load: Int) {
   spec bit = earlier.work(load).own_guess
 
   require earlier.is_sound(), earlier.has_started(load)
-  require earlier.work(load).outcome.value == earlier.work(load).reply
+  require earlier.work(load).outcome.value == earlier.work(load).replacement
   require later.fetch_index == earlier.fetch_index
   require later.window == earlier.window, later.has_committed_as(earlier)
   require every id in earlier.window.oldest..earlier.window.oldest + slot_count {
