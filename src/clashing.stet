@@ -55,6 +55,7 @@ inline fn Machine.has_missed(self, load: Id, store: Id) -> Bool {
     and @access_of(load).overlaps(@access_of(store))
 }
 
+// A clashing load has no true value to hand, so it's undone along with its users.
 fn Machine.undo_clash(edit self, load: Id, store: ProofOnly<Id>) {
   spec earlier = (old self).core()
 
@@ -84,24 +85,8 @@ fn Machine.undo_clash(edit self, load: Id, store: ProofOnly<Id>) {
   undone = @with_users(only(load))
   proof earlier.users_of_one(store, load, undone)
   proof earlier.spread_is_self_contained(store, only(load), undone)
-  edit tally = @tallies[@window.entries[slot_of(load)].index]
-  tally.clashes += 1
-  tally.repeated += undone.count_ones()
-  tally.false_faults += @window.count_faults(undone)
-  @window.withdraw(load, undone)
-  spec withdrawn = @core()
-  prove every id in @window.oldest..@window.oldest + slot_count {
-    was = earlier.work(id)
-    withdrawn.work(id)
-      == if has(undone, id) { Work { ..was, is_waiting: true, is_usable: false } } else { was }
-  } by {
-    unfold withdrawn.work(id)
-
-    // The window speaks of slots, and not of ids.
-    prove has(undone, id) == has(undone, spec_slot_of(id))
-  }
-
-  @cancel(undone)
+  @tallies[@window.entries[slot_of(load)].index].clashes += 1
+  @undo(load, undone)
   proof clash_undone(earlier, @core(), store, undone)
 }
 

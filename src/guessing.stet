@@ -89,6 +89,9 @@ inline fn Machine.confirm(edit self, load: Id) {
   proved require earlier.work(load).outcome.value == earlier.work(load).replacement
   claim @core().is_sound() and @window == old @window
   claim @core().work(load).own_guess == 0
+  claim every id in @window.oldest..@window.next {
+    @core().has_started(id) == earlier.has_started(id)
+  }
 
   @guesses.end(slot_of(load))
   spec bit = earlier.work(load).own_guess
@@ -104,6 +107,7 @@ inline fn Machine.confirm(edit self, load: Id) {
   proof guess_ended(earlier, @core(), load)
 }
 
+// Replaces a wrong guess with the true value, which takes `repair_cycles`, and undoes its users.
 fn Machine.repair(edit self, load: Id) {
   spec earlier = (old self).core()
   spec guess = earlier.work(load)
@@ -119,36 +123,23 @@ fn Machine.repair(edit self, load: Id) {
   claim @window.next == if @policy.repair == :selective { old @window.next } else { load + 1 }
 
   index = @window.entries[slot_of(load)].index
-  users = @guesses.users_of(slot_of(load))
-  is_selective = @policy.repair == :selective
-  undone = if is_selective { users } else { @window.younger_than(load) & ~@window.waiting }
-
-  edit tally = @tallies[index]
-  tally.wrong += 1
-  tally.repeated += undone.count_ones()
-  tally.false_faults += @window.count_faults(users)
+  @tallies[index].wrong += 1
   @histories[index].lose_confidence()
 
+  users = @guesses.users_of(slot_of(load))
   proof earlier.look_at(load)
   proof earlier.users_are_self_contained(load, users)
   @window.set_outcome(load, Outcome { value: @replies[slot_of(load)].replacement })
   @timers.set(load, @now, @design.repair_cycles)
-  @window.withdraw(load, users)
-  spec withdrawn = @core()
-  prove every id in @window.oldest..@window.oldest + slot_count {
-    was = earlier.work(id)
-    withdrawn.work(id)
-      == if has(users, id) {
-        Work { ..was, is_waiting: true, is_usable: false }
-      } else {
-        earlier.repaired(id, load)
-      }
-  } by {
-    unfold withdrawn.work(id)
-    prove (spec_slot_of(id) == spec_slot_of(load)) == (id == load)
-  }
 
-  @cancel(users)
+  // So far, only the load has changed.
+  proof others_are_alike(earlier, @core(), load)
+  prove @core().work(load) == Work { ..earlier.repaired(load, load), is_usable: guess.is_usable }
+  @undo(load, users)
   proof users_restarted(earlier, @core(), load)
-  if not is_selective { @refetch_after(load, index + 1) }
+  if @policy.repair == :selective { return }
+
+  // Discarding also repeats the later work that had started without the guess.
+  @tallies[index].repeated += (@window.younger_than(load) & ~@window.waiting).count_ones()
+  @refetch_after(load, index + 1)
 }

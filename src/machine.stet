@@ -4,6 +4,7 @@ part guessing
 part loading
 part clashing
 part sparing
+part undoing
 part soundness
 part changes
 part proofs/steps
@@ -443,77 +444,6 @@ inline fn Machine.turn_around(edit self, branch: Id) {
     unfold @core().work(branch)
     turned(cut, @core(), branch)
   }
-}
-
-// Stops these instructions, and forgets what came of running them.
-fn Machine.cancel(edit self, slots: Slots) {
-  proved require @guesses.is_self_contained(slots)
-  claim every id in @window.oldest..@window.oldest + slot_count {
-    was = (old self).core().work(id)
-    @core().work(id)
-      == if has(slots, id) {
-        Work { ..was.without_result(), is_usable: was.is_usable }
-      } else {
-        was
-      }
-  }
-
-  spec earlier = @core()
-  @timers.cancel(slots)
-  @guesses.forget(slots)
-  @mispredicted &= ~slots
-  @slow_loads &= ~slots
-  prove every id in @window.oldest..@window.oldest + slot_count {
-    was = earlier.work(id)
-    @core().work(id)
-      == if has(slots, id) {
-        Work { ..was.without_result(), is_usable: was.is_usable }
-      } else {
-        was
-      }
-  } by {
-    unfold @core().work(id)
-    prove has(slots, id) == has(slots, spec_slot_of(id))
-    prove has(@timers.running, id) == has(@timers.running, spec_slot_of(id))
-    prove has(earlier.running, id) == has(earlier.running, spec_slot_of(id))
-  }
-}
-
-// Discards all the work that's younger than `id`, and sends fetch to the instruction at `index`.
-fn Machine.refetch_after(edit self, id: Id, index: Int) {
-  proved require @core().is_sound(), @window.oldest <= id < @window.next
-  claim @fetch_index == index
-    and Core { ..@core(), fetch_index: (old self).core().work(id).successor() }.is_sound()
-  claim @window.oldest == old @window.oldest and @window.next == id + 1
-  claim every kept in @window.oldest..@window.next {
-    @core().work(kept) == (old self).core().work(kept)
-  }
-
-  spec earlier = @core()
-  discarded = @window.younger_than(id)
-  proof earlier.younger_are_self_contained(id, discarded)
-  @cancel(discarded)
-  @uncertain_stores &= ~discarded
-  @window.discard_after(id)
-  @fetch_index = index
-  @fetch_resumes_at = @now + @design.refetch_cycles
-  prove every each in @window.oldest..@window.oldest + slot_count {
-    if each <= id {
-      @core().work(each) == earlier.work(each)
-    } else {
-      @core().work(each).is_vacant()
-    }
-  } by {
-    earlier.look_at(each)
-    prove has(@uncertain_stores, each)
-      == (has(earlier.uncertain_stores, each) and not has(discarded, each))
-  }
-
-  proof younger_discarded(
-    earlier,
-    Core { ..@core(), fetch_index: earlier.work(id).successor() },
-    id,
-  )
 }
 
 inline fn Machine.commit(edit self) {
