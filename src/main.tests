@@ -18,9 +18,9 @@ fn run_source(source: Str, options: Str) -> CommandResult {
   run_command("run p {options}")
 }
 
-pub fn expect_report(source: Str, options: Str, report: Str) {
+pub fn expect_report(source: Str, options: Str, report: Str, exit_code: u8 = 0) {
   with_tool(() => {
-    expect run_source(source, options) == CommandResult { stdout: report }
+    expect run_source(source, options) == CommandResult { exit_code, stdout: report }
   })
 }
 
@@ -39,6 +39,14 @@ test "assemble writes a byte program, or names the bad line" with scenarios {
     write_file("bad.s", "halt\nout 5")
     expect run_command("assemble bad.s -o p")
       == refusal("bad.s:2: expected a register from r0 to r15")
+  })
+}
+
+test "assemble refuses a register that doesn't come first, or a second one" with scenarios {
+  with_tool(() => {
+    write_file("order.s", "ldw r2, [r1+4]\n{each("ldw r2, [4+r1]", "add r1, r1, r2+r3")}\n")
+    expect run_command("assemble order.s -o order.bin")
+      == refusal("order.s:2: expected a number that fits in 32 bits")
   })
 }
 

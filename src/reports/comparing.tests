@@ -198,3 +198,97 @@ test "nothing waits for a store's value in order to compare it" with scenarios {
 
   expect_report(late_value, "--early-loads --compare-values --confidence 0", report)
 }
+
+const stored_guess = """
+  ; With --early-loads --compare-values --confidence 0, this must print 0 and 7.
+  ; In the second round the store's value is a wrong guess of 0, which equals what the load took.
+  .memory 4096
+  .words 64, 4
+  .words 1152, 7
+  add r9, r0, 192
+  add r1, r0, 64
+  ldw r4, [0]
+  loop: ldw r2, [r1]
+  div r6, r1, 1
+  ldw r3, [r6+1024]
+  stw r3, [r2]
+  ldw r4, [0]
+  out r4
+  and r7, r3, 0
+  div r7, r7, 1
+  add r1, r1, r7+64
+  blt r1, r9, loop
+  """
+
+test "a store's wrong guess never reaches the output through a spared load" with scenarios {
+  report = """
+    out 0
+    out 7
+    Halted after 24 instructions.
+
+                        cycles  gained  speedup  guesses  accuracy  repeated  false faults  early  clashes
+    no guessing            268
+    selective repair       270      -2    0.99x        8      0.0%        36             0      0        0
+    discard later work     282     -14    0.95x        8      0.0%        34             0      0        0
+
+    selective repair      runs  slow  guesses  right  wrong  accuracy  repeated  gained  early  clashes
+    2: ldw r4, [0]           1     1        0      0      0         -         0       0      0        0
+    3: ldw r2, [r1]          2     2        4      0      1      0.0%         1       0      0        0
+    5: ldw r3, [r6+1024]     2     2        4      0      1      0.0%        35      -2      0        0
+    7: ldw r4, [0]           2     0        0      0      0         -         0       0      0        0
+
+    discard later work    runs  slow  guesses  right  wrong  accuracy  repeated  gained  early  clashes
+    2: ldw r4, [0]           1     1        0      0      0         -         0       0      0        0
+    3: ldw r2, [r1]          2     2        4      0      1      0.0%        34      -3      0        0
+    5: ldw r3, [r6+1024]     2     1        4      0      0         -         0       0      0        0
+    7: ldw r4, [0]           2     0        0      0      0         -         0       0      0        0
+
+    """
+
+  expect_report(stored_guess, "--early-loads --compare-values --confidence 0", report)
+}
+
+const loaded_guess = """
+  ; With --early-loads --compare-values --confidence 0, this must print 7 and 7.
+  ; In the second round the load's own guess of 7 equals the store's value, and memory still holds 0.
+  .memory 4096
+  .words 64, 4
+  .words 128, 1152
+  .words 1088, 7
+  add r9, r0, 192
+  add r8, r0, 7
+  add r1, r0, 64
+  loop: ldw r2, [r1]
+  stw r8, [r2]
+  div r6, r1, 1
+  ldw r4, [r6+1024]
+  out r4
+  and r7, r4, 0
+  div r7, r7, 1
+  add r1, r1, r7+64
+  blt r1, r9, loop
+  """
+
+test "a load whose own guess equals the store's value prints that value" with scenarios {
+  report = """
+    out 7
+    out 7
+    Halted after 22 instructions.
+
+                        cycles  gained  speedup  guesses  accuracy  repeated  false faults  early  clashes
+    no guessing            348
+    selective repair       358     -10    0.97x        8      0.0%        31             0      1        0
+    discard later work     370     -22    0.94x        8      0.0%        30             0      0        0
+
+    selective repair      runs  slow  guesses  right  wrong  accuracy  repeated  gained  early  clashes
+    3: ldw r2, [r1]          2     2        4      0      1      0.0%         1     -10      0        0
+    6: ldw r4, [r6+1024]     2     2        4      0      1      0.0%        30      -8      1        0
+
+    discard later work    runs  slow  guesses  right  wrong  accuracy  repeated  gained  early  clashes
+    3: ldw r2, [r1]          2     2        4      0      1      0.0%        30     -22      0        0
+    6: ldw r4, [r6+1024]     2     1        4      0      0         -         0       0      0        0
+
+    """
+
+  expect_report(loaded_guess, "--early-loads --compare-values --confidence 0", report)
+}

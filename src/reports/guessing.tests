@@ -109,3 +109,68 @@ test "a byte that wraps is guessed rightly, and causes no false fault" with scen
 
   expect_report(wrapping_byte, "", report)
 }
+
+const bad_last_pointer = """
+  ; Walks a list whose last pointer is 2, which is a real fault.
+  ; The guess for that pointer is 320, and the walk from there leaves memory.
+  .memory 512
+  .words 0, 64
+  .words 64, 128
+  .words 128, 192
+  .words 192, 256
+  .words 256, 2
+  next: ldw r1, [r1]
+  out r1
+  bne r1, r0, next
+  """
+
+test "a real fault is delivered after a false one" with scenarios {
+  report = """
+    out 64
+    out 128
+    out 192
+    out 256
+    out 2
+    Faulted after 15 instructions, at 0: ldw r1, [r1]: a word's address that isn't a multiple of 4.
+
+                        cycles  gained  speedup  guesses  accuracy  repeated  false faults
+    no guessing            503
+    selective repair       408      95    1.23x        5     50.0%        12             1
+    discard later work     417      86    1.21x        5     50.0%        12             1
+
+    selective repair  runs  slow  guesses  right  wrong  accuracy  repeated  gained
+    0: ldw r1, [r1]      5     5        5      1      1     50.0%        12      95
+
+    discard later work  runs  slow  guesses  right  wrong  accuracy  repeated  gained
+    0: ldw r1, [r1]        5     5        5      1      1     50.0%        12      86
+
+    """
+
+  expect_report(bad_last_pointer, "--confidence 1", report, exit_code: 1)
+}
+
+test "a limit just before a fault stops the run without it" with scenarios {
+  report = """
+    out 64
+    out 128
+    out 192
+    out 256
+    out 2
+    Stopped at the limit of 15 instructions.
+
+                        cycles  gained  speedup  guesses  accuracy  repeated  false faults
+    no guessing            203
+    selective repair       168      35    1.21x        2     50.0%         3             0
+    discard later work     172      31    1.18x        2     50.0%         3             0
+
+    selective repair  runs  slow  guesses  right  wrong  accuracy  repeated  gained
+    0: ldw r1, [r1]      5     5        2      1      1     50.0%         3      35
+
+    discard later work  runs  slow  guesses  right  wrong  accuracy  repeated  gained
+    0: ldw r1, [r1]        5     5        2      1      1     50.0%         3      31
+
+    """
+
+  machine = "--guesses 2 --window 16 --cache-lines 2 --miss-cycles 40 --refetch-cycles 5"
+  expect_report(bad_last_pointer, "--confidence 1 --limit 15 {machine}", report)
+}
