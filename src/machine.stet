@@ -1,10 +1,17 @@
 // The processor. It fetches along predicted branches, starts instructions as their operands come,
 // oldest first, and commits them in program order.
-part guessing
-part loading
-part clashing
-part sparing
-part undoing
+
+// The steps.
+part machine/fetching
+part machine/executing
+part machine/loading
+part machine/guessing
+part machine/clashing
+part machine/sparing
+part machine/branching
+part machine/undoing
+part machine/committing
+
 part soundness
 part changes
 part proofs/steps
@@ -168,361 +175,4 @@ fn Machine.next_event(self) -> Int {
   }
 
   timer else panic("the machine is waiting for nothing")
-}
-
-inline fn Machine.fetch(edit self) {
-  proved require @core().is_sound()
-  claim @core().is_sound()
-
-  if @now < @fetch_resumes_at { return }
-  for _ in 0..min(@design.width, @design.window - @window.size()) {
-    if @fetch_one() == :halt {
-      @fetch_resumes_at = after_halt
-      return
-    }
-  }
-}
-
-inline fn Machine.fetch_one(edit self) -> Op {
-  proved require @core().is_sound()
-  claim @core().is_sound()
-
-  spec earlier = @core()
-  index = @fetch_index
-  fetched = if index == @program.code.size {
-    Instruction { op: :halt }
-  } else {
-    @program.code[index]
-  }
-
-  id = @window.add(index, fetched)
-  prove has(@window.waiting, id)
-  @is_active = true
-  @fetch_index += 1
-  @fetched_as_taken &= ~only(id)
-  match fetched.op.form {
-    :branch => if @branch_counters[index] >= 2 {
-      @fetched_as_taken |= only(id)
-      @fetch_index = fetched.k
-    }
-    :store => @uncertain_stores |= only(id)
-    :halt | :output | :arithmetic | :load => {}
-  }
-
-  proof earlier.look_at(id)
-  spec later = @core()
-  prove id == earlier.window.next
-  prove has(later.window.waiting, id)
-  prove later.work(id).is_waiting by { unfold later.work(id) }
-  proof fetched_one(earlier, @core())
-  fetched.op
-}
-
-inline fn Machine.start_ready(edit self) {
-  proved require @core().is_sound()
-  claim @core().is_sound()
-
-  var candidates = @window.ready & ~@held_loads(), room = @design.width
-  while room > 0 and @window.oldest_of(candidates) is some(id) {
-    invariant @core().is_sound()
-    invariant every each in @window.oldest..@window.oldest + slot_count {
-      if has(candidates, each) {
-        has(@window.ready, each) and (not has(@window.loads, each) or @core().may_load(each))
-      }
-    }
-
-    candidates &= ~only(id)
-    if @try_start(id) { room -= 1 }
-  }
-}
-
-// Returns false if it's a load that has to wait for a store.
-inline fn Machine.try_start(edit self, id: Id) -> Bool {
-  proved require @core().is_sound(), @window.oldest <= id < @window.next, has(@window.ready, id)
-  proved require if has(@window.loads, id) { @core().may_load(id) }
-  claim @core().is_sound()
-  claim @window.oldest == old @window.oldest and @window.next == old @window.next
-  claim @window.loads == old @window.loads and @uncertain_stores == old @uncertain_stores
-  claim @window.ready == if result { old @window.ready & ~only(id) } else { old @window.ready }
-
-  spec earlier = @core()
-  cycles = @execute(id) else return false
-  spec executed = @core()
-  @launch(id, cycles)
-  proof started(earlier, executed, @core(), id)
-  true
-}
-
-// Sets an instruction running, with the guesses of its operands.
-inline fn Machine.launch(edit self, id: Id, cycles: Delay) {
-  spec earlier = (old self).core()
-  spec was = earlier.work(id)
-  proved require @window.oldest <= id < @window.next, not was.is_running
-  claim @core().is_step_of(earlier, id) and @window.ready == old @window.ready & ~only(id)
-  claim @core().work(id) == earlier.launched(id)
-
-  @inherit_guesses(id, @window.entries[slot_of(id)].a_producer)
-  @inherit_guesses(id, @window.entries[slot_of(id)].b_producer)
-  @window.start(id)
-  @timers.set(id, @now, cycles)
-  @is_active = true
-
-  // Without this step, the proof needs the longer search.
-  prove has(@timers.running, id) and not has(@window.waiting, id)
-}
-
-inline fn Machine.inherit_guesses(edit self, id: Id, producer: Id) {
-  spec inherited = if producer < old @window.oldest {
-    Mask(0)
-  } else {
-    (old @guesses).masks[spec_slot_of(producer)]
-  }
-
-  claim @guesses.own == old @guesses.own
-  claim every slot in 0..slot_count {
-    @guesses.masks[slot]
-      == if slot == spec_slot_of(id) {
-        (old @guesses).masks[slot] | inherited
-      } else {
-        (old @guesses).masks[slot]
-      }
-  }
-
-  if producer >= @window.oldest { @guesses.inherit(slot_of(id), slot_of(producer)) }
-}
-
-inline fn Machine.rests_on_guess(self, id: Id) -> Bool {
-  id >= @window.oldest and @guesses.masks[slot_of(id)] != 0
-}
-
-inline fn Machine.operand(self, producer: Id, register: Register) -> u32 {
-  claim result == @core().value_from(producer, register)
-
-  if producer < @window.oldest { return @state.registers[register] }
-  @window.entries[slot_of(producer)].outcome.value
-}
-
-// Works out an instruction's outcome, and returns how long that takes, or none if it can't start.
-inline fn Machine.execute(edit self, id: Id) -> Delay? {
-  proved require @core().is_sound(),
-    @window.oldest <= id < @window.next,
-    @core().work(id) == @core().work(id).without_result()
-  proved require if @core().work(id).instruction.op.form == :load { @core().may_load(id) }
-
-  claim if result is none {
-    @core() == (old self).core()
-  } else {
-    @core().has_executed((old self).core(), id)
-  }
-
-  claim @window.ready == old @window.ready
-
-  entry = @window.entries[slot_of(id)]
-  Instruction { op, k, .. } = entry.instruction
-  a = @operand(entry.a_producer, entry.instruction.a)
-  b = @operand(entry.b_producer, entry.instruction.b)
-  outcome = match op.form {
-    :halt | :output => Outcome { value: a }
-    :arithmetic => match calculate(op, a, b +% k) {
-      some(value) => Outcome { value }
-      none => Outcome { fault: :division_by_zero }
-    }
-    :branch => Outcome { value: u32(Int(is_taken(op, a, b))) }
-    :store => {
-      Outcome { value: b, address: a +% k, fault: Access.by(op, a +% k).fault(@state.memory.size) }
-    }
-    :load => return @execute_load(id, Access.by(op, a +% k))
-  }
-
-  @record(id, outcome, no_feeder)
-  cycles_for(op)
-}
-
-// Gives an instruction its outcome, and the guesses of the store that fed it.
-inline fn Machine.record(edit self, id: Id, outcome: Outcome, feeder: Id) {
-  spec earlier = (old self).core()
-  spec was = earlier.work(id)
-  proved require @window.oldest <= id < @window.next
-  claim @core().is_step_of(earlier, id)
-  claim @core().work(id)
-    == Work { ..was, outcome, feeder, mask: was.mask | earlier.mask_of(feeder) }
-
-  @window.set_outcome(id, outcome)
-  @feeders[slot_of(id)] = feeder
-  @inherit_guesses(id, feeder)
-}
-
-table cycles_for(op: Op) -> Delay {
-  :multiply             => 3
-  :divide or :remainder => 12
-  else                  => 1
-}
-
-inline fn Machine.finish(edit self, id: Id) {
-  proved require @core().is_sound(), @window.oldest <= id < @window.oldest + slot_count
-  proved require has(@timers.running, id), @timers.is_due(id, @now)
-  claim @core().is_sound()
-
-  spec earlier = @core()
-  proof earlier.look_at(id)
-  @timers.expire(id, @now)
-  @is_active = true
-  entry = @window.entries[slot_of(id)]
-  if @guesses.is_guess(slot_of(id)) {
-    proof moved_on(earlier, @core(), id)
-    @advance_guess(id)
-    return
-  }
-
-  if entry.instruction.op.form == :branch {
-    if (entry.outcome.value != 0) != includes(@fetched_as_taken, id) { @mispredicted |= only(id) }
-  } else if entry.outcome.fault is none {
-    @window.publish(id)
-  }
-
-  proof {
-    unfold earlier.work(id)
-    unfold @core().work(id)
-    moved_on(earlier, @core(), id)
-  }
-}
-
-// A branch that rests on a guess, or on a load that may yet clash, doesn't turn fetch around. If it
-// did, a wrong value would discard work that never used it.
-inline fn Machine.resolve_branches(edit self) {
-  proved require @core().is_sound()
-  claim @core().is_sound() and @core().has_resolved_branches()
-
-  var candidates = @mispredicted
-  while @window.oldest_of(candidates) is some(id) {
-    invariant every each in @window.oldest..@window.oldest + slot_count {
-      work = @core().work(each)
-      if has(candidates, each) {
-        work.is_mispredicted
-      } else {
-        not work.is_mispredicted or @core().may_be_undone(each)
-      }
-    }
-
-    proof @core().look_at(id)
-
-    candidates &= ~only(id)
-    if @rests_on_guess(id) or @awaits_stores(id) { continue }
-    @turn_around(id)
-    return
-  }
-}
-
-// Discards the wrong path after a mispredicted branch, and fetches the right one.
-inline fn Machine.turn_around(edit self, branch: Id) {
-  spec earlier = (old self).core()
-  proved require earlier.is_sound(),
-    earlier.has_started(branch),
-    earlier.work(branch).is_mispredicted
-
-  // No guess sent the branch that way, and no load that may yet clash, so neither can discard
-  // independent work through it.
-  proved require earlier.work(branch).mask == 0, not earlier.awaits_stores(branch)
-  claim @core().is_sound() and @window.oldest == old @window.oldest and @window.next == branch + 1
-  claim not @core().work(branch).is_mispredicted
-  claim every kept in @window.oldest..branch { @core().work(kept) == earlier.work(kept) }
-
-  proof {
-    earlier.look_at(branch)
-    unfold earlier.work(branch)
-  }
-
-  entry = @window.entries[slot_of(branch)]
-  goes_to_target = entry.outcome.value != 0
-  @refetch_after(branch, if goes_to_target { entry.instruction.k } else { entry.index + 1 })
-  spec cut = Core { ..@core(), fetch_index: earlier.work(branch).successor() }
-  prove cut.work(branch) == earlier.work(branch)
-  @mispredicted &= ~only(branch)
-  @fetched_as_taken ^= only(branch)
-  proof {
-    unfold cut.work(branch)
-    unfold @core().work(branch)
-    turned(cut, @core(), branch)
-  }
-}
-
-inline fn Machine.commit(edit self) {
-  proved require @core().is_sound(), @core().has_resolved_branches()
-  claim @core().is_up_to_date()
-  claim @state.ending is not none or @core().is_sound()
-
-  for done in 0..min(@design.width, @window.size()) {
-    invariant @state.ending is not none or @core().is_sound()
-    invariant @core().is_up_to_date() and @core().has_resolved_branches()
-    invariant @window.oldest == old @window.oldest + done and @window.next == old @window.next
-
-    id = @window.oldest
-    if includes(@window.waiting | @timers.running | @uncertain_stores, id) or @has_ended() {
-      return
-    }
-
-    if @rests_on_guess(id) { return }
-    @commit_oldest()
-  }
-}
-
-inline fn Machine.commit_oldest(edit self) {
-  spec earlier = (old self).core()
-  spec oldest = earlier.work(earlier.window.oldest)
-
-  // No result becomes permanent, and no fault is delivered, while it depends on a guess.
-  proved require earlier.is_sound(), earlier.has_started(@window.oldest)
-  proved require not oldest.is_running and oldest.mask == 0
-  proved require earlier.has_resolved_branches(), not @has_ended()
-
-  // Nothing after a store becomes permanent, or has its fault delivered, until the store is
-  // certain.
-  proved require not oldest.is_uncertain_store
-  claim before State.commit(_, _, instruction, outcome) {
-    instruction == oldest.instruction and outcome == oldest.outcome
-  }
-
-  claim @state.ending is not none or @core().is_sound()
-  claim @core().is_up_to_date() and @core().has_resolved_branches()
-  claim @window.oldest == old @window.oldest + 1 and @window.next == old @window.next
-
-  id = @window.oldest
-  entry = @window.entries[slot_of(id)]
-  proof {
-    earlier.look_at(id)
-    earlier.oldest_is_right()
-  }
-
-  @state.commit(entry.index, entry.instruction, entry.outcome)
-  proof takes_plain_step(earlier, @state)
-  if entry.outcome.fault is none { @learn_from(id) }
-  @slow_loads &= ~only(id)
-  @window.remove_oldest()
-  @is_active = true
-  prove every kept in id + 1..id + slot_count { @core().work(kept) == earlier.work(kept) }
-
-  // Its slot is now the ring's last, and is empty.
-  prove @core().work(id + slot_count).is_vacant()
-  proof if entry.outcome.fault is none { oldest_committed(earlier, @core()) }
-}
-
-// The predictors only learn from committed instructions, so a wrong guess can't teach them.
-inline fn Machine.learn_from(edit self, id: Id) {
-  claim @core() == (old self).core()
-
-  Entry { index, instruction, outcome, .. } = @window.entries[slot_of(id)]
-  match instruction.op.form {
-    :load => {
-      @histories[index].learn(outcome.value)
-      @tallies[index].runs += 1
-      @tallies[index].slow += Int(includes(@slow_loads, id))
-      @tallies[index].early += Int(includes(@started_early, id))
-    }
-    :store => @cache.store(outcome.address)
-    :branch => {
-      edit counter = @branch_counters[index]
-      counter = if outcome.value != 0 { min(counter + 1, 3) } else { max(counter, 1) - 1 }
-    }
-    :halt | :output | :arithmetic => {}
-  }
 }

@@ -143,3 +143,7 @@ fn Machine.repair(edit self, load: Id) {
   @tallies[index].repeated += (@window.younger_than(load) & ~@window.waiting).count_ones()
   @refetch_after(load, index + 1)
 }
+
+inline fn Machine.rests_on_guess(self, id: Id) -> Bool {
+  id >= @window.oldest and @guesses.masks[slot_of(id)] != 0
+}
