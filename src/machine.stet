@@ -12,8 +12,13 @@ part machine/branching
 part machine/undoing
 part machine/committing
 
-part soundness
-part changes
+// What the claims say. Start with soundness.
+part specs/soundness
+part specs/core
+part specs/terms
+part specs/changes
+
+// The lemmas that prove them.
 part proofs/steps
 part proofs/masks
 part proofs/clashes
@@ -24,6 +29,7 @@ import ./cache { Cache }
 import ./design { Delay, Design, hit_cycles }
 import ./guesses { Guesses, Mask }
 import ./instruction { Instruction, Op, Register, register_count }
+import ./meaning
 import ./operations { Access, calculate, is_taken }
 import ./predictor { History }
 import ./program { Program }

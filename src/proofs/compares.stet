@@ -330,7 +330,3 @@ proof fn mask_survives_certain_store(
 }
 
 proof fn union_regroups(a: Mask, b: Mask, c: Mask) { claim (a | b) | c == a | (b | c) }
-
-spec fn Work.made_certain(self, address: u32) -> Work {
-  Work { ..self, is_uncertain_store: false, outcome: Outcome { ..@outcome, address } }
-}

@@ -85,6 +85,21 @@ spec fn Core.launched(self, id: Int) -> Work {
   Work { ..work, is_waiting: false, is_running: true, mask }
 }
 
+spec fn Work.restarted(self) -> Work { Work { ..@without_result(), is_waiting: true } }
+
+// What an instruction should be like once a load's wrong guess has been repaired.
+spec fn Core.repaired(self, id: Int, load: Int) -> Work {
+  work = @work(id)
+  if @has_used(id, load) { return work.restarted() }
+  if id != load { return work }
+  Work { ..work, outcome: Outcome { value: work.replacement }, is_usable: false, is_running: true }
+}
+
+// A store keeps its address from the cycle in which it becomes certain.
+spec fn Work.made_certain(self, address: u32) -> Work {
+  Work { ..self, is_uncertain_store: false, outcome: Outcome { ..@outcome, address } }
+}
+
 // The loads that missed a store have been spared. Nothing is undone, and no value changes. Their
 // replies have the store's bytes, and they and their users have the guesses of its value.
 spec fn Core.has_spared_loads(self, earlier: Core, store: Int) -> Bool {
