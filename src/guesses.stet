@@ -72,10 +72,6 @@ pub inline fn Guesses.end(edit self, load: Slot) {
   // Every mask keeps all of its other guesses.
   claim every slot in 0..slot_count { @masks[slot] == (old @masks)[slot] & ~(old @own)[load] }
   claim every slot in 0..slot_count {
-    if (old @masks)[slot] & (old @own)[load] == 0 { @masks[slot] == (old @masks)[slot] }
-  }
-
-  claim every slot in 0..slot_count {
     @own[slot] == if slot == load { 0 } else { (old @own)[slot] }
   }
 
