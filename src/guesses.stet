@@ -113,6 +113,8 @@ pub fn Guesses.forget(edit self, slots: Slots) {
     }
 
     slot = pop_slot(edit remaining)
+
+    // No result that's kept has this slot's guess, so ending it leaves their masks alone.
     prove if (old self).is_self_contained(slots) {
       every each in 0..slot_count { has(slots, each) or @masks[each] & @own[slot] == 0 }
     }

@@ -129,6 +129,7 @@ pub fn run(program: Program, design: Design, policy: Policy, limit: Int?) -> Run
     tallies: List.filled(program.code.size, Tally {}),
   }
 
+  // An empty window is sound, which starts off the loop's invariant.
   prove machine.core().is_sound()
 
   while not machine.has_ended() {
@@ -138,6 +139,7 @@ pub fn run(program: Program, design: Design, policy: Policy, limit: Int?) -> Run
     machine.run_cycle()
   }
 
+  // A program that ends before its limit would be no different at the limit.
   proof if machine.state.ending is not none and machine.window.oldest <= machine.limit {
     meaning.stays_ended(program, machine.window.oldest, machine.limit)
   }
@@ -159,6 +161,7 @@ inline fn Machine.run_cycle(edit self) {
   while @window.oldest_of(@timers.due(@now)) is some(id) {
     invariant @core().is_sound()
 
+    // The timers speak of slots, and not of ids.
     prove has(@timers.due(@now), spec_slot_of(id))
     @finish(id)
   }

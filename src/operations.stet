@@ -90,6 +90,8 @@ pub fn Access.overwrite(self, value: u32, store: Access, stored: u32) -> u32 {
   offset = Int(store.address) - Int(@address)
   shared = moved(store.value_bits(), offset) & @value_bits()
   merged = (value & ~shared) | (moved(stored, offset) & shared)
+
+  // The claim is about bytes, so show each of them, and then that a word is its four bytes.
   prove every number in 0..4 {
     meaning.byte_of(merged, number)
       == if number < @size() and 0 <= number - offset < store.size() {

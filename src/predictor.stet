@@ -133,6 +133,8 @@ pub inline fn History.predict(self, skipped: Size) -> u32 {
   var value = @last else panic("a load that has never run can't be predicted")
   period = @best_period()
   proof @counts_steps(period, skipped + 1)
+
+  // Any other period with a streak of 3 steps on in the same way, which gives the last claim.
   prove every other in 1..5 {
     if @streaks[other - 1] >= 3 {
       @stepped_on(other, skipped + 1) == @stepped_on(period, skipped + 1)

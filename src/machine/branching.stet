@@ -34,6 +34,7 @@ fn Machine.awaits_stores(self, branch: Id) -> Bool {
   claim result == @core().awaits_stores(branch)
   claim if result { @core().may_be_undone(branch) }
 
+  // This ties the set that the code searches to the stores that the claims speak of.
   prove every id in @window.oldest..@window.next {
     @core().work(id).is_uncertain_store == has(@uncertain_stores, id)
   }
@@ -67,6 +68,9 @@ inline fn Machine.turn_around(edit self, branch: Id) {
   entry = @window.entries[slot_of(branch)]
   goes_to_target = entry.outcome.value != 0
   @refetch_after(branch, if goes_to_target { entry.instruction.k } else { entry.index + 1 })
+
+  // The proof goes by way of a machine that has dropped the wrong path but not yet turned, since
+  // that one is sound. From there, only the branch changes.
   spec cut = Core { ..@core(), fetch_index: earlier.work(branch).successor() }
   prove cut.work(branch) == earlier.work(branch)
   @mispredicted &= ~only(branch)

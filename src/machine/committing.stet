@@ -54,6 +54,8 @@ inline fn Machine.commit_oldest(edit self) {
   @slow_loads &= ~only(id)
   @window.remove_oldest()
   @is_active = true
+
+  // The rest of the window is as it was.
   prove every kept in id + 1..id + slot_count { @core().work(kept) == earlier.work(kept) }
 
   // Its slot is now the ring's last, and is empty.

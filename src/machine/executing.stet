@@ -113,7 +113,7 @@ inline fn Machine.launch(edit self, id: Id, cycles: Delay) {
   @timers.set(id, @now, cycles)
   @is_active = true
 
-  // Without this step, the proof needs the longer search.
+  // It has gone from one set to the other. Without this step, the proof needs the longer search.
   prove has(@timers.running, id) and not has(@window.waiting, id)
 }
 
@@ -159,6 +159,7 @@ inline fn Machine.finish(edit self, id: Id) {
     @window.publish(id)
   }
 
+  // `moved_on` compares this instruction's `Work` before and after, field by field.
   proof {
     unfold earlier.work(id)
     unfold @core().work(id)

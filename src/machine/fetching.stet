@@ -27,6 +27,8 @@ inline fn Machine.fetch_one(edit self) -> Op {
   }
 
   id = @window.add(index, fetched)
+
+  // The new instruction waits. That's easiest to see here, before the other sets change.
   prove has(@window.waiting, id)
   @is_active = true
   @fetch_index += 1
@@ -40,6 +42,8 @@ inline fn Machine.fetch_one(edit self) -> Op {
     :halt | :output | :arithmetic | :load => {}
   }
 
+  // `fetched_one` needs the slot after the old window to have been vacant, and to be waiting now.
+  // The window says that of its sets, so these steps carry it over to the slot's `Work`.
   proof earlier.look_at(id)
   spec later = @core()
   prove id == earlier.window.next

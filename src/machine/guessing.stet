@@ -55,6 +55,7 @@ inline fn Machine.advance_guess(edit self, id: Id) {
     }
   }
 
+  // The claims speak of what rests on the guess, and the code goes by the masks. They agree.
   prove every other in @window.oldest..@window.next {
     earlier.rests_on(other, id) == earlier.has_used(other, id)
   } by {
@@ -62,7 +63,6 @@ inline fn Machine.advance_guess(edit self, id: Id) {
   }
 
   proof earlier.look_at(id)
-  proof unfold earlier.has_current_load(id)
   reply = @replies[slot_of(id)]
   if @now < reply.arrives_at {
     @window.publish(id)
@@ -94,6 +94,8 @@ inline fn Machine.confirm(edit self, load: Id) {
   }
 
   @guesses.end(slot_of(load))
+
+  // Every mask loses the bit, and no other load's own guess had it.
   spec bit = earlier.work(load).own_guess
   prove every id in @window.oldest..@window.oldest + slot_count {
     was = earlier.work(id)

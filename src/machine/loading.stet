@@ -8,16 +8,12 @@ inline fn Machine.make_stores_certain(edit self) {
   claim @core().is_sound()
 
   while @window.oldest_of(@uncertain_stores) is some(id) {
-    invariant @core().is_sound()
-
     proof @core().look_at(id)
     entry = @window.entries[slot_of(id)]
     if not @window.has_value(entry.a_producer) or @rests_on_guess(entry.a_producer) { return }
 
-    // Without this step, the proof needs the longer search.
-    prove @core().has_value(entry.a_producer) and @core().mask_of(entry.a_producer) == 0 by {
-      unfold @core().work(entry.a_producer)
-    }
+    // That's the test above in the claims' words. Without it, the proof needs the longer search.
+    prove @core().has_value(entry.a_producer) and @core().mask_of(entry.a_producer) == 0
 
     @undo_clashes(id)
     @make_certain(id)
@@ -34,12 +30,16 @@ inline fn Machine.make_certain(edit self, id: Id) {
 
   proof earlier.look_at(id)
   if @design.compare_values { @spare_loads(id) }
+
+  // With nothing compared, any load that missed the store has been undone, so this holds too.
   spec spared = @core()
   prove spared.has_spared_loads(earlier, id)
 
   outcome = @window.entries[slot_of(id)].outcome
   @window.set_outcome(id, Outcome { ..outcome, address: @access_of(id).address })
   @uncertain_stores &= ~only(id)
+
+  // Sparing left the store and its address register alone, so only its certainty has changed.
   proof {
     prove spared.work(id) == earlier.work(id)
     prove spared.a_of(id) == earlier.a_of(id)
@@ -168,6 +168,8 @@ inline fn Machine.execute_load(edit self, id: Id, access: Access) -> Delay? {
 
   value = @state.read(access)
   @record(id, Outcome { value }, no_feeder)
+
+  // No store in the window overlaps it, so memory's value is the right one, guessed or not.
   prove earlier.is_fresh_load(id, @core().work(id))
   spec recorded = @core()
   cycles = @cache.load(access.address, @now)

@@ -24,6 +24,8 @@ fn Machine.undo(edit self, load: Id, undone: Slots) {
   tally.repeated += undone.count_ones()
   tally.false_faults += @window.count_faults(undone)
   @window.withdraw(load, undone)
+
+  // Their values are gone, and `cancel` will take their timers and guesses.
   spec withdrawn = @core()
   prove every id in @window.oldest..@window.oldest + slot_count {
     was = earlier.work(id)
@@ -61,6 +63,8 @@ fn Machine.cancel(edit self, slots: Slots) {
   @guesses.forget(slots)
   @mispredicted &= ~slots
   @slow_loads &= ~slots
+
+  // This is the claim again. The timers and guesses speak of slots, so it's shown an id at a time.
   prove every id in @window.oldest..@window.oldest + slot_count {
     was = earlier.work(id)
     @core().work(id)
@@ -95,6 +99,8 @@ fn Machine.refetch_after(edit self, id: Id, index: Int) {
   @window.discard_after(id)
   @fetch_index = index
   @fetch_resumes_at = @now + @design.refetch_cycles
+
+  // The older work is untouched and the other slots are empty, as `younger_discarded` needs.
   prove every each in @window.oldest..@window.oldest + slot_count {
     if each <= id {
       @core().work(each) == earlier.work(each)

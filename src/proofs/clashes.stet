@@ -102,8 +102,9 @@ proof fn Core.users_await_stores(self, store: Int, loads: Slots, found: Slots, i
   if has(found, id) {
     @found_are_users(loads, found, id)
 
-    // This is the early load that it waits for.
     load = @origin(loads, found, id)
+
+    // That is the early load that it waits for.
     prove @has_started_load(load) and @rests_on(id, load) and not @follows_certain_stores(load)
   } else {
     prove every load in @window.oldest..id {
