@@ -6,7 +6,7 @@ import ./assembler
 import ./design { Design }
 import ./program { Program }
 import ./report
-import ./study { Study }
+import ./study { Extent, Study }
 
 // Emulates a processor that guesses the values of slow loads.
 type Command =
@@ -14,19 +14,11 @@ type Command =
   | assemble(source: cli.File, Assemble)    // turn a text file into a byte program
   | list(program: cli.File)                 // print a byte program as a source
 
-type Limit = Int where it >= 1
-
-data Extent {
-  limit: Limit?,          // stop after this many instructions
-  skip_load_gains: Bool,  // don't measure each load's gain, so that a report takes just three runs
-}
-
 data Assemble {
   out: cli.File,  // where to write the byte program
 }
 
 Command is cli.Cli
-Extent is cli.Cli
 Assemble is cli.Cli { out as "-o --out FILE" }
 
 // Each case holds the message for the user.
@@ -58,7 +50,7 @@ fn print(text: Str) {
 // Returns 1 if the program faults, and otherwise 0.
 fn run_file(path: Path, design: Design, extent: Extent) -> u8 {
   loaded = read_program(path)
-  results = Study.of(loaded, design, extent.limit, extent.skip_load_gains)
+  results = Study.of(loaded, design, extent)
   print(report.describe(loaded, results))
   if results.baseline.state.ending is some(:faulted(_, _)) { 1 } else { 0 }
 }

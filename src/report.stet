@@ -97,11 +97,11 @@ fn describe_loads(program: Program, study: Study, trial: Trial) -> Text {
 
 // With early loads, every table ends with two more columns.
 fn early_titles(study: Study) -> List<Text> {
-  if study.has_early_loads { ["early", "clashes"] } else { [] }
+  if study.design.early_loads { ["early", "clashes"] } else { [] }
 }
 
 fn early_cells(study: Study, loads: [Load]) -> List<Text> {
-  if not study.has_early_loads { return [] }
+  if not study.design.early_loads { return [] }
   ["{loads.sum(load => load.tally.early)}", "{loads.sum(load => load.tally.clashes)}"]
 }
 

@@ -1,4 +1,5 @@
 import ./assembler { assemble }
+import ./design { Design }
 import ./machine { Run, Tally }
 
 fn load(index: Int, counts: [Int; 7], gained: Int) -> Load {
@@ -17,6 +18,7 @@ test "each number is in its own column, and each total has every load" {
 
   discard = [load(0, [903, 500, 61, 33, 6, 4000, 1], -90), load(3, [0, 0, 19, 8, 3, 222, 9], -160)]
   study = Study {
+    design: Design {},
     baseline: Run { state: State.new(program), cycles: 1000, tallies: [] },
     trials: [
       Trial { repair: :selective, cycles: 640, loads: selective },

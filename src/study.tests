@@ -6,7 +6,7 @@ import ./samples { random_design, random_program }
 test "a load gains what the plain machine loses without its guesses" (seed: u32) {
   var rng = random.new(seed)
   (sample, design) = (random_program(edit rng), random_design(edit rng))
-  study = Study.of(sample, design, 80)
+  study = Study.of(sample, design, Extent { limit: 80 })
   expect study.trials.map(trial => trial.repair) == [:selective, :discard]
   for Trial { repair, cycles, loads } in study.trials {
     (plain_cycles, tallies) = time_plainly(sample, design, Policy { repair }, 80)
@@ -28,7 +28,7 @@ test "the gain goes to the load whose guess earned it, and not to the one that s
     beq r0, r0, next
     """
 
-  study = Study.of(assemble(source), Design {}, 400)
+  study = Study.of(assemble(source), Design {}, Extent { limit: 400 })
   [unused, needed] = study.trials[0].loads else panic("there are two loads")
   expect unused.tally.right > 0 and unused.gained is some(cycles) and cycles <= 0
   whole_gain = study.baseline.cycles - study.trials[0].cycles
@@ -51,7 +51,7 @@ test "a load that only clashes on a wrong path is listed" {
     end: halt
     """
 
-  study = Study.of(assemble(source), Design { confidence: 0, early_loads: true }, none)
+  study = Study.of(assemble(source), Design { confidence: 0, early_loads: true }, Extent {})
   expect study.trials[0].loads.last()
     == Load { index: 7, tally: Tally { repeated: 1, clashes: 1 }, gained: 0 }
 }
