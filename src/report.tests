@@ -1,6 +1,6 @@
 import ./assembler { assemble }
 import ./design { Design }
-import ./machine { Run, Tally }
+import ./machine { Run }
 
 fn load(index: Int, counts: [Int; 7], gained: Int) -> Load {
   [runs, slow, guesses, right, wrong, repeated, false_faults] = counts
