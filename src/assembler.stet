@@ -1,5 +1,5 @@
 // Turns text into a byte program. README.md gives the syntax.
-import ./instruction { Instruction, Op, Register }
+import ./instruction { Instruction, Op, Register, Unit }
 import ./program { MemorySize, Program }
 
 const default_memory_size = 1 << 20
@@ -38,8 +38,8 @@ pub fn assemble(source: Str) -> Program {
   for statement in outline.statements {
     {
       match statement.word {
-        ".bytes" => place_data(edit image, memory_size, statement.operands, 1)
-        ".words" => place_data(edit image, memory_size, statement.operands, 4)
+        ".bytes" => place_data(edit image, memory_size, statement.operands, :byte)
+        ".words" => place_data(edit image, memory_size, statement.operands, :word)
         else => code.push(parse_instruction(statement, outline))
       }
     } catch problem {
@@ -96,18 +96,17 @@ fn Outline.target(self, text: Str) -> u32 {
   u32(index)
 }
 
-fn place_data(edit image: List<u8>, memory_size: MemorySize, operands: [Str], width: Int) {
+fn place_data(edit image: List<u8>, memory_size: MemorySize, operands: [Str], unit: Unit) {
   if operands.size < 2 { fail Problem.wrong_operands }
   start = Int(parse_number(operands[0]))
   values = operands[1..].map(each => parse_number(each))
-  end = start + values.size * width
+  end = start + values.size * unit.size
   if end > memory_size { fail Problem.data_out_of_range }
   if end > image.size { image.grow_to(end, 0) }
   for index, value in values {
-    if width == 4 {
-      image.store_le32(start + 4 * index, value)
-    } else {
-      image[start + index] = u8.of(value) else fail Problem.bad_byte
+    match unit {
+      :byte => image[start + index] = u8.of(value) else fail Problem.bad_byte
+      :word => image.store_le32(start + 4 * index, value)
     }
   }
 }

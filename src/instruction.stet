@@ -42,6 +42,23 @@ pub table Op  | mnemonic: Str | form: Form {
   if_at_least | "bge"         | :branch
 }
 
+// What a load or a store moves. `size` is in bytes, and its values wrap round at `modulus`.
+pub table Unit | size: Int | modulus: Int {
+  byte         | 1         | 1 << 8
+  word         | 4         | 1 << 32
+}
+
+// This only has a meaning for a load or a store.
+pub fn Op.unit(self) -> Unit {
+  if self is :load_word | :store_word { :word } else { :byte }
+}
+
+pub inline fn Unit.wrap(self, value: u32) -> u32 {
+  claim result == value % @modulus
+
+  if self == :byte { value & 0xff } else { value }
+}
+
 pub data Instruction { op: Op, d: Register = 0, a: Register = 0, b: Register = 0, k: u32 = 0 }
 
 // The machine relies on this, since a stray register would count as a dependency.

@@ -92,10 +92,10 @@ type Machine {
   histories: List<History>,
   tallies: List<Tally>,
 }
-  // Just the byte loads have histories of bytes.
+  // Each load's history is of the unit that it loads.
   claim @histories.size == @program.code.size
   claim every index, history in @histories {
-    (history.width == :byte) == (@program.code[index].op == :load_byte)
+    history.unit.size == meaning.size_of(@program.code[index].op)
   }
 
 const no_feeder: Id = -1
@@ -123,9 +123,7 @@ pub fn run(program: Program, design: Design, policy: Policy, limit: Int?) -> Run
     branch_counters: List.filled_by(program.code.size, index => {
       if program.code[index].k <= index { 2 } else { 1 }  // A backward branch is probably a loop.
     }),
-    histories: program.code.map(
-      each => History.new(if each.op == :load_byte { :byte } else { :word })
-    ),
+    histories: program.code.map(each => History.new(each.op.unit())),
     tallies: List.filled(program.code.size, Tally {}),
   }
 

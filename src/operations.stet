@@ -1,5 +1,5 @@
 // What the instructions compute, apart from when they compute it.
-import ./instruction { Op }
+import ./instruction { Op, Unit }
 import ./meaning
 import ./state { Outcome }
 
@@ -41,27 +41,23 @@ pub inline fn is_taken(op: Op, left: u32, right: u32) -> Bool {
 }
 
 // The bytes that a load or a store touches.
-pub data Access { address: u32, is_word: Bool }
+pub data Access { address: u32, unit: Unit }
 
-pub fn Access.by(op: Op, address: u32) -> Access {
-  Access { address, is_word: op is :load_word | :store_word }
-}
+pub fn Access.by(op: Op, address: u32) -> Access { Access { address, unit: op.unit() } }
 
 pub spec fn Access.as_load(self) -> Op {
-  if @is_word { :load_word } else { :load_byte }
+  if @unit == :word { :load_word } else { :load_byte }
 }
 
 pub spec fn Access.as_store(self) -> Op {
-  if @is_word { :store_word } else { :store_byte }
+  if @unit == :word { :store_word } else { :store_byte }
 }
 
-pub fn Access.size(self) -> Int {
-  if @is_word { 4 } else { 1 }
-}
+pub fn Access.size(self) -> Int { @unit.size }
 
 pub fn Access.fault(self, memory_size: Size) -> Fault? {
   if Int(@address) + @size() > memory_size { return :outside_memory }
-  if @is_word and @address % 4 != 0 { :misaligned } else { none }
+  if @unit == :word and @address % 4 != 0 { :misaligned } else { none }
 }
 
 pub fn Access.overlaps(self, other: Access) -> Bool {
@@ -78,7 +74,7 @@ pub fn Access.read_from(self, store: Access, stored: u32) -> u32? {
 
   offset = Int(@address) - Int(store.address)
   if offset < 0 or offset + @size() > store.size() { return none }
-  if @is_word { stored } else { (stored >> (8 * offset)) & 0xff }
+  if @unit == :word { stored } else { (stored >> (8 * offset)) & 0xff }
 }
 
 // Returns a load's value, with the bytes that it shares with a store of `stored` taken from that.
@@ -107,7 +103,7 @@ pub fn Access.overwrite(self, value: u32, store: Access, stored: u32) -> u32 {
 }
 
 fn Access.value_bits(self) -> u32 {
-  if @is_word { 0xffff_ffff } else { 0xff }
+  if @unit == :word { 0xffff_ffff } else { 0xff }
 }
 
 // Moves a word's bytes up by `offset` places, or down if that's negative.

@@ -16,8 +16,8 @@ test is_taken {
   :if_at_least, 1, 1       => true
 }
 
-fn word(address: u32) -> Access { Access { address, is_word: true } }
-fn byte(address: u32) -> Access { Access { address, is_word: false } }
+fn word(address: u32) -> Access { Access { address, unit: :word } }
+fn byte(address: u32) -> Access { Access { address, unit: :byte } }
 
 test "an access has to be inside memory, and a word has to be aligned" {
   expect word(4).fault(8) is none and byte(7).fault(8) is none

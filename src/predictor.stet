@@ -2,26 +2,15 @@
 //
 // It looks for steps that repeat with a period of 1 to 4. That covers a constant (a step of 0), a
 // stride, a short cycle of values, and a short cycle of strides.
+import ./instruction { Unit }
 
 const max_period = 4
 
 type Period = Int where 1 <= it <= max_period
 
-// What a load reads. Its steps and guesses wrap round as its values do.
-pub table Width | modulus: Int {
-  byte          | 1 << 8
-  word          | 1 << 32
-}
-
-inline fn Width.wrap(self, value: u32) -> u32 {
-  claim result == value % @modulus
-
-  if self == :byte { value & 0xff } else { value }
-}
-
 // The recent values are kept as the last one, and the steps that led to it.
 pub type History {
-  pub readonly width: Width,
+  pub readonly unit: Unit,  // Its steps and guesses wrap round as its values do.
   last: u32? = none,
   steps: [u32; max_period] = [0; max_period],  // The latest is first.
   step_count: Int where 0 <= it <= max_period = 0,
@@ -35,49 +24,46 @@ pub type History {
 }
   claim @last == @values.last() and @step_count == min(max(@values.size - 1, 0), max_period)
   claim @since_doubt == min(@values.size - @doubted.size, 255)
-  claim every i in 0..@step_count { @steps[i] == step_to(@values, @width, @values.size - 1 - i) }
-  claim every i in 0..max_period { repeats(@values, @width, 0, i + 1, @streaks[i]) }
-  claim every i in 0..max_period { @streaks[i] == min(streak_of(@values, @width, i + 1), 255) }
+  claim every i in 0..@step_count { @steps[i] == step_to(@values, @unit, @values.size - 1 - i) }
+  claim every i in 0..max_period { repeats(@values, @unit, 0, i + 1, @streaks[i]) }
+  claim every i in 0..max_period { @streaks[i] == min(streak_of(@values, @unit, i + 1), 255) }
 
-spec fn step_to(values: [u32], width: Width, at: Int) -> Int {
-  if 0 < at < values.size { (Int(values[at]) - values[at - 1]).floor_mod(width.modulus) } else { 0 }
+spec fn step_to(values: [u32], unit: Unit, at: Int) -> Int {
+  if 0 < at < values.size { (Int(values[at]) - values[at - 1]).floor_mod(unit.modulus) } else { 0 }
 }
 
 // Whether each of the last `count` steps came at or after `since`, and equaled the one `period`
 // before.
-spec fn repeats(values: [u32], width: Width, since: Int, period: Int, count: Int) -> Bool {
+spec fn repeats(values: [u32], unit: Unit, since: Int, period: Int, count: Int) -> Bool {
   every at in values.size - count..values.size {
-    at >= since
-      and at > period
-      and step_to(values, width, at) == step_to(values, width, at - period)
+    at >= since and at > period and step_to(values, unit, at) == step_to(values, unit, at - period)
   }
 }
 
 // How many steps in a row, up to the last, have equaled the one `period` before.
-spec fn streak_of(values: [u32], width: Width, period: Period) -> Int {
+spec fn streak_of(values: [u32], unit: Unit, period: Period) -> Int {
   claim result >= 0
 
   at = values.size - 1
-  if at <= period or step_to(values, width, at) != step_to(values, width, at - period) { return 0 }
-  streak_of(values[..at], width, period) + 1
+  if at <= period or step_to(values, unit, at) != step_to(values, unit, at - period) { return 0 }
+  streak_of(values[..at], unit, period) + 1
 }
 
 // Whether no other period has held for more steps in a row, and no shorter one for as many.
-spec fn has_held_longest(values: [u32], width: Width, period: Period) -> Bool {
+spec fn has_held_longest(values: [u32], unit: Unit, period: Period) -> Bool {
   every other in 1..5 {
-    streak_of(values, width, other) < streak_of(values, width, period)
-      or (streak_of(values, width, other) == streak_of(values, width, period) and period <= other)
+    streak_of(values, unit, other) < streak_of(values, unit, period)
+      or (streak_of(values, unit, other) == streak_of(values, unit, period) and period <= other)
   }
 }
 
 // Whether the last `needed` steps, all learned since its latest wrong guess, really have fitted one
 // pattern.
 pub spec fn History.has_earned(self, needed: Int) -> Bool {
-  @values.size > 0
-    and any period in 1..5 { repeats(@values, @width, @doubted.size, period, needed) }
+  @values.size > 0 and any period in 1..5 { repeats(@values, @unit, @doubted.size, period, needed) }
 }
 
-pub fn History.new(width: Width) -> History { History { width } }
+pub fn History.new(unit: Unit) -> History { History { unit } }
 
 pub inline fn History.learn(edit self, value: u32) {
   claim @values == old @values + [value] and @doubted == old @doubted
@@ -85,7 +71,7 @@ pub inline fn History.learn(edit self, value: u32) {
   @values = proof_only(@values + [value])
   @since_doubt = @since_doubt.saturating_add(1)
   previous = replace(edit @last, value) else return
-  step = @width.wrap(value -% previous)
+  step = @unit.wrap(value -% previous)
   for i in 0..max_period {
     fits = (i < @step_count) & (@steps[i] == step)
     @streaks[i] = if fits { @streaks[i].saturating_add(1) } else { 0 }
@@ -114,19 +100,19 @@ pub inline fn History.is_confident(self, needed: u8) -> Bool {
 
 // Returns the value that's expected after `skipped` others.
 pub inline fn History.predict(self, skipped: Size) -> u32 {
-  claim result < @width.modulus
+  claim result < @unit.modulus
 
   // It follows the period that has held the longest, whatever guesses have been wrong.
   claim every period in 1..5 {
-    if has_held_longest(@values, @width, period) {
-      result == @stepped_on(period, skipped + 1) % @width.modulus
+    if has_held_longest(@values, @unit, period) {
+      result == @stepped_on(period, skipped + 1) % @unit.modulus
     }
   }
 
   // So does any period that has held for 3 steps. From that confidence up, the choice can't matter.
   claim every period in 1..5 {
-    if streak_of(@values, @width, period) >= 3 {
-      result == @stepped_on(period, skipped + 1) % @width.modulus
+    if streak_of(@values, @unit, period) >= 3 {
+      result == @stepped_on(period, skipped + 1) % @unit.modulus
     }
   }
 
@@ -150,7 +136,7 @@ pub inline fn History.predict(self, skipped: Size) -> u32 {
     value +%= @steps[i] *% u32.wrap((skipped + 1 + i) / period)
   }
 
-  @width.wrap(value)
+  @unit.wrap(value)
 }
 
 // The last value after `count` more steps, which go round the last `period` from the oldest.

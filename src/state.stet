@@ -31,7 +31,7 @@ pub fn State.new(program: Program) -> State {
 pub inline fn State.read(self, access: Access) -> u32 {
   claim result == meaning.read(@memory, access.as_load(), access.address)
 
-  if access.is_word { @memory.load_le32(access.address) } else { @memory[access.address] }
+  if access.unit == :word { @memory.load_le32(access.address) } else { @memory[access.address] }
 }
 
 // Makes an outcome permanent, or delivers its fault.

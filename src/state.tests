@@ -9,7 +9,7 @@ test "committing writes registers, memory and output, but never r0" {
   state.commit(4, Instruction { op: :output }, Outcome { value: 7 })
   expect state.registers[..3] == [0, 5, 0] and state.output == [7]
   expect state.memory == [9, 255, 0, 0, 4, 3, 2, 1]
-  expect state.read(Access { address: 0, is_word: true }) == 0xff09
+  expect state.read(Access { address: 0, unit: :word }) == 0xff09
   expect state.instruction_count == 5 and state.ending is none
 }
 

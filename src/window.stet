@@ -203,6 +203,17 @@ pub fn Window.count_faults(self, slots: Slots) -> Int {
 
 pub inline fn Window.add(edit self, index: Int, instruction: Instruction) -> Id {
   require @size() < slot_count
+  claim result == old @next and @next == result + 1 and @oldest == old @oldest
+  claim @entry(result).index == index and @entry(result).instruction == instruction
+  claim has(@waiting, result) and @usable == old @usable
+
+  // The others change only in who waits for them.
+  claim every slot in 0..slot_count {
+    slot == spec_slot_of(result)
+      or (has(@waiting, slot) == has(old @waiting, slot)
+        and Entry { ..@entries[slot], consumers: 0 }
+          == Entry { ..(old @entries)[slot], consumers: 0 })
+  }
 
   id = @next
   a_producer = @latest_writer[instruction.a]

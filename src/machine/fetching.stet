@@ -27,9 +27,6 @@ inline fn Machine.fetch_one(edit self) -> Op {
   }
 
   id = @window.add(index, fetched)
-
-  // The new instruction waits. That's easiest to see here, before the other sets change.
-  prove has(@window.waiting, id)
   @is_active = true
   @fetch_index += 1
   @fetched_as_taken &= ~only(id)
@@ -42,13 +39,10 @@ inline fn Machine.fetch_one(edit self) -> Op {
     :halt | :output | :arithmetic | :load => {}
   }
 
-  // `fetched_one` needs the slot after the old window to have been vacant, and to be waiting now.
-  // The window says that of its sets, so these steps carry it over to the slot's `Work`.
+  // Its slot was vacant, so it has nothing left from before, and is uncertain just if it's a store.
   proof earlier.look_at(id)
-  spec later = @core()
-  prove id == earlier.window.next
-  prove has(later.window.waiting, id)
-  prove later.work(id).is_waiting by { unfold later.work(id) }
+  prove not has(earlier.uncertain_stores, id) by { unfold earlier.work(id) }
+  prove has(@uncertain_stores, id) == (fetched.op.form == :store)
   proof fetched_one(earlier, @core())
   fetched.op
 }

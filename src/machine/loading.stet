@@ -141,7 +141,7 @@ inline fn Machine.execute_load(edit self, id: Id, access: Access) -> Delay? {
   }
 
   // A byte load is never guessed to hold more than 255.
-  claim if @guesses.own[spec_slot_of(id)] != 0 and not access.is_word {
+  claim if @guesses.own[spec_slot_of(id)] != 0 and access.unit == :byte {
     @core().work(id).outcome.value <= 255
   }
 
