@@ -37,6 +37,7 @@ try_example list 'out 1918935452'
 try_example lookup 'out 4097286'
 try_example scattered 'out 4096'
 try_example histogram 'out 8310487'
+try_example marks 'out 3531176960'
 
 # README.md shows these.
 expect_text histogram.txt '1.00x'

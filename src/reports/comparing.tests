@@ -2,30 +2,7 @@
 import server/scenarios
 import ../main { expect_report }
 
-const marks = """
-  ; Marks each key of a table as seen, and hashes the mark of key 0 after each row.
-  ; The keys come in runs of 16, and every other run has key 0.
-  .memory 0x80000
-  add r9, r0, 0x80000
-  add r1, r0, 0x1000
-  fill: shr r2, r1, 10
-  and r3, r2, 1
-  mul r2, r2, r3
-  and r2, r2, 31
-  stw r2, [r1]
-  add r1, r1, 64
-  blt r1, r9, fill
-  add r8, r0, 1
-  add r1, r0, 0x1000
-  scan: ldw r2, [r1]
-  stb r8, [r2]
-  ldb r4, [0]
-  mul r5, r5, 31
-  add r5, r5, r4
-  add r1, r1, 64
-  blt r1, r9, scan
-  out r5
-  """
+const marks: Str = embed "../../examples/marks.s"
 
 test "setting a flag that's already set clashes" with scenarios {
   report = """
