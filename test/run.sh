@@ -39,11 +39,8 @@ try_example scattered 'out 4096'
 try_example histogram 'out 8310487'
 try_example marks 'out 3531176960'
 
-# README.md shows these.
+# README.md says so. test/readme.sh runs the examples that it shows.
 expect_text histogram.txt '1.00x'
-expect_exit 0 "$PROGRAM" run histogram.bin --early-loads
-expect_text out 'out 8310487'
-expect_text out '5.86x'
 
 printf 'div r1, r1, 0\n' > fault.s
 expect_exit 0 "$PROGRAM" assemble fault.s -o fault.bin
