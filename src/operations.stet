@@ -98,7 +98,6 @@ pub fn Access.overwrite(self, value: u32, store: Access, stored: u32) -> u32 {
   }
 
   proof meaning.is_its_bytes(merged)
-  proof unfold meaning.overwritten(value, @as_load(), @address, store.as_store(), outcome)
   merged
 }
 

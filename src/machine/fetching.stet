@@ -41,7 +41,7 @@ inline fn Machine.fetch_one(edit self) -> Op {
 
   // Its slot was vacant, so it has nothing left from before, and is uncertain just if it's a store.
   proof earlier.look_at(id)
-  prove not has(earlier.uncertain_stores, id) by { unfold earlier.work(id) }
+  prove not has(earlier.uncertain_stores, id)
   prove has(@uncertain_stores, id) == (fetched.op.form == :store)
   proof fetched_one(earlier, @core())
   fetched.op
