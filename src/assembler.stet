@@ -100,7 +100,7 @@ fn place_data(edit image: List<u8>, memory_size: MemorySize, operands: [Str], un
   if operands.size < 2 { fail Problem.wrong_operands }
   start = Int(parse_number(operands[0]))
   values = operands[1..].map(each => parse_number(each))
-  end = start + values.size * unit.size
+  end = start + values.size * unit.size()
   if end > memory_size { fail Problem.data_out_of_range }
   if end > image.size { image.grow_to(end, 0) }
   for index, value in values {

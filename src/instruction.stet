@@ -42,15 +42,20 @@ pub table Op  | mnemonic: Str | form: Form {
   if_at_least | "bge"         | :branch
 }
 
-// What a load or a store moves. `size` is in bytes, and its values wrap round at `modulus`.
-pub table Unit | size: Int | modulus: Int {
-  byte         | 1         | 1 << 8
-  word         | 4         | 1 << 32
+// What a load or a store moves. Its values wrap round at `modulus`.
+pub table Unit | modulus: Int {
+  byte         | 1 << 8
+  word         | 1 << 32
 }
 
-// This only has a meaning for a load or a store.
+// In bytes. The machine runs a little faster with this than with a column of the table.
+pub fn Unit.size(self) -> Int {
+  if self == :word { 4 } else { 1 }
+}
+
+// This only has a meaning for a load or a store. It uses `|` to spare the machine a branch.
 pub fn Op.unit(self) -> Unit {
-  if self is :load_word | :store_word { :word } else { :byte }
+  if (self == :load_word) | (self == :store_word) { :word } else { :byte }
 }
 
 pub inline fn Unit.wrap(self, value: u32) -> u32 {

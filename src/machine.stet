@@ -95,7 +95,7 @@ type Machine {
   // Each load's history is of the unit that it loads.
   claim @histories.size == @program.code.size
   claim every index, history in @histories {
-    history.unit.size == meaning.size_of(@program.code[index].op)
+    history.unit.size() == meaning.size_of(@program.code[index].op)
   }
 
 const no_feeder: Id = -1

@@ -53,7 +53,7 @@ pub spec fn Access.as_store(self) -> Op {
   if @unit == :word { :store_word } else { :store_byte }
 }
 
-pub fn Access.size(self) -> Int { @unit.size }
+pub fn Access.size(self) -> Int { @unit.size() }
 
 pub fn Access.fault(self, memory_size: Size) -> Fault? {
   if Int(@address) + @size() > memory_size { return :outside_memory }

@@ -147,5 +147,6 @@ fn Machine.repair(edit self, load: Id) {
 }
 
 inline fn Machine.rests_on_guess(self, id: Id) -> Bool {
-  id >= @window.oldest and @guesses.masks[slot_of(id)] != 0
+  if id < @window.oldest { return false }
+  @guesses.masks[slot_of(id)] != 0
 }

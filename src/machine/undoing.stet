@@ -3,7 +3,7 @@ part of machine
 
 // Takes back a load's value, makes the `undone` instructions wait again, and counts them in the
 // load's row. The load itself runs again only if it's one of them.
-fn Machine.undo(edit self, load: Id, undone: Slots) {
+inline fn Machine.undo(edit self, load: Id, undone: Slots) {
   spec earlier = (old self).core()
   proved require @window.oldest <= load < @window.next, @guesses.is_self_contained(undone)
   proved require every id in @window.next..@window.oldest + slot_count { not has(undone, id) }
